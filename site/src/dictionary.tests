@@ -1,0 +1,20 @@
+expect words.size == size
+expect word(0) == "aardvark" and word(size - 1) == "zygote"
+
+test "the words are in alphabetical order, and none is there twice" {
+  for entry in 1..size { expect word(entry - 1) < word(entry) }
+}
+
+test "every word is made of the letters a to z" {
+  for text in words { expect text.bytes.all(letter => letter is 'a'..='z') }
+}
+
+test "every word is found at its own entry" {
+  for entry in 0..size { expect find(word(entry)) == entry }
+}
+
+test "text that isn't a word has a place, but isn't found" {
+  expect find(each("", "aa", "goalk", "zzz")) is none
+}
+
+expect place_of("") == 0 and word(place_of("goalk")) == "goalkeeper" and place_of("zzz") == size - 1
