@@ -1,0 +1,77 @@
+// The laws of a single kick: which words may be played, and where the ball comes down.
+import ./dictionary { Entry }
+import ./letters
+
+// How many entries a kick can travel before the wind takes over.
+pub const range = 1_500
+pub const letters_needed = 3
+
+const penalty_area = 1_200
+
+// How many entries the wind carries a kick.
+pub type Wind = Int where 1 <= it <= dictionary.size
+
+// The two goals. `step` is what moves an entry one place toward that goal.
+pub table End | letter: Str | step: Int {
+  a           | "A"         | -1
+  z           | "Z"         | 1
+}
+
+pub fn End.opposite(self) -> End {
+  if self == :a { :z } else { :a }
+}
+
+// How many entries lie between this one and the goal line.
+pub fn End.depth_of(self, entry: Entry) -> Entry {
+  if self == :a { entry } else { dictionary.size - 1 - entry }
+}
+
+// Counting from the goal line undoes itself, so this is also the inverse of `depth_of`.
+pub fn End.entry_at(self, depth: Entry) -> Entry { @depth_of(depth) }
+
+pub fn End.has_in_area(self, entry: Entry) -> Bool { @depth_of(entry) < penalty_area }
+
+pub type Foul = same_word | out_of_range | too_few_letters
+
+// The rule as the brief gives it. Nothing here depends on who is kicking.
+pub spec fn is_legal(ball: Entry, target: Entry) -> Bool {
+  target != ball
+    and -1_500 <= target - ball <= 1_500
+    and letters.shared(dictionary.word(ball), dictionary.word(target)).size >= 3
+}
+
+pub fn find_foul(ball: Entry, target: Entry) -> Foul? {
+  claim (result is none) == is_legal(ball, target)
+
+  if target == ball { return :same_word }
+  if (target - ball).abs() > range { return :out_of_range }
+  shared = letters.shared(dictionary.word(ball), dictionary.word(target))
+  if shared.size < letters_needed { :too_few_letters } else { none }
+}
+
+// Every word that can be kicked to in the direction of `end`, from the nearest to the farthest.
+pub fn kicks_toward(end: End, ball: Entry) -> List<Entry> {
+  claim every target in result { is_legal(ball, target) and (target > ball) == (end == :z) }
+
+  var targets = List<Entry>()
+  for distance in 1..=range {
+    target = Entry.of(ball + end.step * distance) else break
+    if find_foul(ball, target) is none { targets.push(target) }
+  }
+
+  targets
+}
+
+pub type Landing = on(Entry) | over(End)
+
+// The wind gets behind every kick, so it carries a back pass farther back.
+pub fn land(ball: Entry, target: Entry, wind: Wind) -> Landing {
+  claim match result {
+    :on(entry) => (entry - target).abs() == wind and (entry > target) == (target > ball)
+    :over(:z) => target > ball and target + wind >= dictionary.size
+    :over(:a) => target <= ball and target - wind < 0
+  }
+
+  heading: End = if target > ball { :z } else { :a }
+  if Entry.of(target + heading.step * wind) is some(entry) { :on(entry) } else { :over(heading) }
+}
