@@ -1,0 +1,73 @@
+// One turn: all that's announced before a kick, and what comes of it.
+import ./defense { Defense, Role }
+import ./dictionary { Entry }
+import ./field { End, Wind }
+
+// The player is always the home team.
+pub type Team = home | away
+
+pub fn Team.other(self) -> Team {
+  if self == :home { :away } else { :home }
+}
+
+pub data Turn {
+  team: Team,
+  goal: End,  // The goal that `team` is attacking.
+  ball: Entry,
+  wind: Wind,
+  defense: Defense,
+  passes: Size = 0,  // How many passes in a row `team` has completed.
+}
+
+// In his own penalty area, it's the keeper who kicks.
+pub fn Turn.is_keepers(self) -> Bool { @goal.opposite().has_in_area(@ball) }
+
+pub type Outcome = passed(Entry) | caught(Entry, Role) | goal | own_goal | given_up
+
+pub fn Turn.outcome_of(self, target: Entry) -> Outcome {
+  spec carried = if target > @ball { target + @wind } else { target - @wind }
+  claim match result {
+    :passed(entry) => entry == carried
+      and every role: Role { not @defense.stretch(role).has(entry) }
+    :caught(entry, role) => entry == carried and @defense.stretch(role).has(entry)
+    :goal => if @goal == :z { carried >= dictionary.size } else { carried < 0 }
+    :own_goal => if @goal == :z { carried < 0 } else { carried >= dictionary.size }
+    :given_up => false
+  }
+
+  match field.land(@ball, target, @wind) {
+    :over(end) => if end == @goal { :goal } else { :own_goal }
+    :on(entry) => if @defense.guard_of(entry) is some(role) {
+      :caught(entry, role)
+    } else {
+      :passed(entry)
+    }
+  }
+}
+
+// A turn that has been taken. It has no target if the ball was given up.
+pub type Play { pub readonly turn: Turn, pub readonly target: Entry? }
+  // Nothing can record an illegal kick, whichever team takes it.
+  claim if @target is some(target) { field.is_legal(@turn.ball, target) }
+
+pub fn Turn.kick(self, target: Entry) -> Play {
+  claim succeeds == field.is_legal(@ball, target)
+  claim if succeeds { result.turn == self and result.target == target }
+
+  if field.find_foul(@ball, target) is some(foul) { fail foul }
+  Play { turn: self, target }
+}
+
+pub fn Turn.give_up(self) -> Play { Play { turn: self, target: none } }
+
+pub fn Play.outcome(self) -> Outcome {
+  if @target is some(target) { @turn.outcome_of(target) } else { :given_up }
+}
+
+pub fn Play.scorer(self) -> Team? {
+  match @outcome() {
+    :goal => @turn.team
+    :own_goal => @turn.team.other()
+    :passed(_) | :caught(_, _) | :given_up => none
+  }
+}

@@ -1,0 +1,25 @@
+// How hard the wind blows.
+import random { Rng }
+import ./dictionary { Entry }
+import ./field { End, Wind }
+
+const strongest_breeze = 900
+
+pub fn is_gale(wind: Wind) -> Bool { wind > strongest_breeze }
+
+pub fn breeze(edit rng: Rng) -> Wind { 10 * rng.between(20, strongest_breeze / 10) }
+
+// A wind that carries just the few longest kicks over the line. It's none if no word goes forward.
+pub fn gale(goal: End, ball: Entry, edit rng: Rng) -> Wind? {
+  claim if result is some(wind) {
+    any target: Entry {
+      field.is_legal(ball, target) and field.land(ball, target, wind) == :over(goal)
+    }
+  }
+
+  targets = field.kicks_toward(goal, ball)
+  if targets.is_empty() { return none }
+  scoring_words = min(rng.between(10, 20), targets.size)
+  shortest = targets[targets.size - scoring_words]
+  goal.depth_of(shortest) + 1
+}
