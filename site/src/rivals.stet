@@ -1,0 +1,38 @@
+// The opposing teams, and how they choose their words.
+import random { Rng }
+import ./dictionary { Entry }
+import ./field
+import ./turn { Turn }
+import ./weather
+
+// `ideas` is how many words a team thinks of for each kick, and `cover` is how much of the grass
+// its defenders begin by guarding. `seconds` is how long it leaves the player to think.
+pub table Rival | title: Str          | ideas: Size | cover: Int | seconds: Int? {
+  pocket        | "Pocket Rovers"     | 2           | 35         | none
+  concise       | "Concise City"      | 4           | 50         | 45
+  unabridged    | "Unabridged United" | 8           | 62         | 25
+}
+
+// In a gale only the longest kicks are worth a thought.
+const gale_shortlist = 120
+
+// Thinks of a few words at random, and takes a goal if there's one among them, or else a pass.
+pub fn Rival.choose(self, turn: Turn, edit rng: Rng) -> Entry? {
+  ideas = rng.sample(shortlist(turn), @ideas)
+  if ideas.first_where(idea => turn.outcome_of(idea) == :goal) is some(shot) { return shot }
+
+  // Always taking the longest pass would make it too easy to guess.
+  passes = ideas.filter(idea => turn.outcome_of(idea) is :passed(_))
+  if passes.is_empty() { return ideas.first() }
+  passes[..min(2, passes.size)].min_by(pass => turn.goal.depth_of(pass))
+}
+
+fn shortlist(turn: Turn) -> List<Entry> {
+  forward = field.kicks_toward(turn.goal, turn.ball)
+  if forward.is_empty() { return field.kicks_toward(turn.goal.opposite(), turn.ball) }
+  if weather.is_gale(turn.wind) {
+    forward[max(0, forward.size - gale_shortlist)..]
+  } else {
+    forward
+  }
+}
