@@ -1,0 +1,98 @@
+// Sets up each turn: who has the ball and where, the wind, and the defenders.
+import random { Rng }
+import ./defense { Cover }
+import ./dictionary { Entry }
+import ./letters
+import ./rivals { Rival }
+import ./schedule { Format }
+import ./turn { Play, Team, Turn }
+import ./weather
+
+pub data Fixture { format: Format, rival: Rival, seed: u32 }
+
+data Possession { team: Team, ball: Entry, passes: Size = 0 }
+
+const home_cover = 30
+
+// Defenders close in by this much with each pass, so no attack lasts for long.
+const cover_a_pass = 12
+
+pub fn first_turn(fixture: Fixture, edit rng: Rng) -> Turn {
+  announce(
+    fixture,
+    0,
+    set_piece(fixture.format, 0, edit rng) else kickoff(:home, edit rng),
+    edit rng,
+  )
+}
+
+// Sets up the turn that follows `kicks` others, of which `last` was the last.
+pub fn next_turn(fixture: Fixture, kicks: Size, last: Play, edit rng: Rng) -> Turn {
+  claim defense.have_all_moved(last.turn.defense, result.defense)
+
+  possession = set_piece(fixture.format, kicks, edit rng) else play_on(last, edit rng)
+  turn = announce(fixture, kicks, possession, edit rng)
+  Turn { ..turn, defense: turn.defense.moved_from(last.turn.defense) }
+}
+
+// The second half, and each of the gale's kicks, starts afresh whatever came before it.
+fn set_piece(format: Format, kicks: Size, edit rng: Rng) -> Possession? {
+  if format.period(kicks) == :gale {
+    team = format.gale_kicker(kicks)
+    own_goal = format.goal_for(team.other(), kicks)
+    return Possession { team, ball: good_word_near(own_goal.entry_at(rng.between(100, 900))) }
+  }
+
+  if kicks == format.open_kicks / 2 { kickoff(:away, edit rng) } else { none }
+}
+
+fn play_on(last: Play, edit rng: Rng) -> Possession {
+  team = last.turn.team
+  match last.outcome() {
+    :passed(ball) => Possession { team, ball, passes: last.turn.passes + 1 }
+    :caught(ball, _) => Possession { team: team.other(), ball }
+    :given_up => Possession { team: team.other(), ball: last.turn.ball }
+    :goal => kickoff(team.other(), edit rng)
+    :own_goal => kickoff(team, edit rng)
+  }
+}
+
+fn kickoff(team: Team, edit rng: Rng) -> Possession {
+  Possession { team, ball: good_word_near(dictionary.size / 2 + rng.between(-40, 40)) }
+}
+
+// Play restarts from a word with plenty of letters to choose from.
+fn good_word_near(start: Entry) -> Entry {
+  for entry in start..dictionary.size {
+    word = dictionary.word(entry)
+    if letters.shared(word, word).size >= 6 { return entry }
+  }
+
+  start
+}
+
+fn announce(fixture: Fixture, kicks: Size, possession: Possession, edit rng: Rng) -> Turn {
+  Possession { team, ball, passes } = possession
+  goal = fixture.format.goal_for(team, kicks)
+
+  // A gale only ever blows for a keeper. In open play he gets one half of the time.
+  is_stormy = fixture.format.period(kicks) == :gale or rng.chance(0.5)
+  gale = if is_stormy and goal.opposite().has_in_area(ball) {
+    weather.gale(goal, ball, edit rng)
+  } else {
+    none
+  }
+
+  wind = gale else weather.breeze(edit rng)
+
+  usual_cover = if team == :home { fixture.rival.cover } else { home_cover }
+  cover = min(usual_cover + passes * cover_a_pass, 90)
+  Turn {
+    team,
+    goal,
+    ball,
+    wind,
+    passes,
+    defense: defense.line_up(goal, ball, wind, cover, edit rng),
+  }
+}
