@@ -29,6 +29,7 @@ pub fn first_turn(fixture: Fixture, edit rng: Rng) -> Turn {
 // Sets up the turn that follows `kicks` others, of which `last` was the last.
 pub fn next_turn(fixture: Fixture, kicks: Size, last: Play, edit rng: Rng) -> Turn {
   claim defense.have_all_moved(last.turn.defense, result.defense)
+  claim is_restart(fixture.format, kicks) or carries_on(last, result)
 
   possession = set_piece(fixture.format, kicks, edit rng) else play_on(last, edit rng)
   turn = announce(fixture, kicks, possession, edit rng)
@@ -36,6 +37,21 @@ pub fn next_turn(fixture: Fixture, kicks: Size, last: Play, edit rng: Rng) -> Tu
 }
 
 // The second half, and each of the gale's kicks, starts afresh whatever came before it.
+pub spec fn is_restart(format: Format, kicks: Int) -> Bool {
+  kicks == format.open_kicks / 2 or kicks >= format.open_kicks
+}
+
+// The ball is kicked from where it came to rest, by the team that won it.
+pub spec fn carries_on(last: Play, next: Turn) -> Bool {
+  match last.outcome() {
+    :passed(entry) => next.ball == entry and next.team == last.turn.team
+    :caught(entry, _) => next.ball == entry and next.team != last.turn.team
+    :given_up => next.ball == last.turn.ball and next.team != last.turn.team
+    :goal => next.team != last.turn.team
+    :own_goal => next.team == last.turn.team
+  }
+}
+
 fn set_piece(format: Format, kicks: Size, edit rng: Rng) -> Possession? {
   if format.period(kicks) == :gale {
     team = format.gale_kicker(kicks)

@@ -22,6 +22,10 @@ pub data Turn {
 // In his own penalty area, it's the keeper who kicks.
 pub fn Turn.is_keepers(self) -> Bool { @goal.opposite().has_in_area(@ball) }
 
+pub fn Turn.with_captain_at(self, post: Entry) -> Turn {
+  Turn { ..self, defense: Defense { ..@defense, captain: @defense.captain.moved_to(post) } }
+}
+
 pub type Outcome = passed(Entry) | caught(Entry, Role) | goal | own_goal | given_up
 
 pub fn Turn.outcome_of(self, target: Entry) -> Outcome {

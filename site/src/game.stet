@@ -1,0 +1,90 @@
+// A whole match. The same fixture and the same moves always give the same match.
+import random { Rng }
+import ./defense { Defense }
+import ./dictionary { Entry }
+import ./field
+import ./referee { Fixture }
+import ./schedule { Period }
+import ./turn { Play, Team, Turn }
+
+pub type Game {
+  pub readonly fixture: Fixture,
+  pub readonly turn: Turn,
+  pub readonly plays: List<Play>,
+
+  // The rivals choose their word as their turn begins, so they can't dodge the player's captain.
+  rival_word: Entry?,
+  rng: Rng,
+}
+
+pub type OutOfTurn {}
+
+pub fn Game.new(fixture: Fixture) -> Game {
+  var rng = random.new(fixture.seed)
+  turn = referee.first_turn(fixture, edit rng)
+  rival_word = choose_for_rival(fixture, turn, edit rng)
+  Game { fixture, turn, plays: [], rival_word, rng }
+}
+
+pub fn Game.period(self) -> Period { @fixture.format.period(@plays.size) }
+
+pub fn Game.is_turn_of(self, team: Team) -> Bool { @period() != :over and @turn.team == team }
+
+pub fn Game.goals(self, team: Team) -> Int { @plays.count(play => play.scorer() == team) }
+
+// The player's kick.
+pub fn Game.kick(edit self, target: Entry) {
+  claim succeeds == old (@is_turn_of(:home) and field.is_legal(@turn.ball, target))
+  claim if fails { identical(self, old self) }
+
+  // It's judged by the wind and the defenders that were announced before the word was typed.
+  claim if succeeds {
+    @follows(old self) and @plays[old @plays.size].turn == old @turn
+  }
+
+  claim if succeeds { @plays[old @plays.size].target == target }
+
+  if not @is_turn_of(:home) { fail OutOfTurn {} }
+  @record(@turn.kick(target))
+}
+
+pub fn Game.give_up(edit self) {
+  claim succeeds == old @is_turn_of(:home)
+  claim if succeeds { @follows(old self) } else { identical(self, old self) }
+
+  if not @is_turn_of(:home) { fail OutOfTurn {} }
+  @record(@turn.give_up())
+}
+
+// Sends the player's captain to `post`, and lets the rivals kick.
+pub fn Game.defend(edit self, post: Entry) {
+  claim if succeeds { @follows(old self) } else { identical(self, old self) }
+  claim if succeeds { @plays[old @plays.size].target == old @rival_word }
+  claim if succeeds {
+    @plays[old @plays.size].turn == old @turn.with_captain_at(post)
+  }
+
+  if not @is_turn_of(:away) { fail OutOfTurn {} }
+  turn = @turn.with_captain_at(post)
+  @record(if @rival_word is some(target) { turn.kick(target) } else { turn.give_up() })
+}
+
+fn Game.record(edit self, take play: Play) {
+  @turn = referee.next_turn(@fixture, @plays.size + 1, play, edit @rng)
+  @rival_word = choose_for_rival(@fixture, @turn, edit @rng)
+  @plays.push(play)
+}
+
+fn choose_for_rival(fixture: Fixture, turn: Turn, edit rng: Rng) -> Entry? {
+  if turn.team == :away { fixture.rival.choose(turn, edit rng) } else { none }
+}
+
+// There's one more play than `before`, and the earlier ones stand. Every defender has moved since
+// it, and unless play has been restarted, the ball is where it came down.
+spec fn Game.follows(self, before: Game) -> Bool {
+  kicks = before.plays.size
+  play = @plays.get(kicks) else return false
+  @plays == before.plays + [play]
+    and defense.have_all_moved(play.turn.defense, @turn.defense)
+    and (referee.is_restart(@fixture.format, kicks + 1) or referee.carries_on(play, @turn))
+}

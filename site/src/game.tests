@@ -1,0 +1,73 @@
+import ./helpers { at }
+
+fn new_match(seed: u32 = 1) -> Game { Game(Fixture { format: :full, rival: :concise, seed }) }
+
+// Makes any legal move, which `choice` picks.
+fn make_a_move(edit game: Game, choice: Size) {
+  turn = copy game.turn
+  if turn.team == :away { return game.defend(choice % dictionary.size) }
+  targets =
+    field.kicks_toward(turn.goal, turn.ball) + field.kicks_toward(turn.goal.opposite(), turn.ball)
+  if choice % 10 == 0 { game.give_up() } else { game.kick(targets[choice % targets.size]) }
+}
+
+fn play_out(fixture: Fixture) -> Game {
+  var game = Game(fixture), choices = random.new(fixture.seed)
+  while game.period() != :over { make_a_move(edit game, choices.below(100_000)) }
+
+  game
+}
+
+// This works from the words themselves, and shares none of the rules' code.
+fn obeys_the_brief(play: Play) -> Bool {
+  target = play.target else return play.turn.team == :home
+  (from, to) = (dictionary.word(play.turn.ball), dictionary.word(target))
+  carried = if to > from { target + play.turn.wind } else { target - play.turn.wind }
+  landed_right = match play.outcome() {
+    :passed(entry) | :caught(entry, _) => entry == carried
+    :goal | :own_goal => dictionary.words.get(carried) is none
+    :given_up => false
+  }
+
+  landed_right
+    and (target - play.turn.ball).abs() <= 1_500
+    and Set.of(from.bytes.filter(c => to.bytes.has(c))).size >= 3
+}
+
+test "both teams obey the brief from the first kick to the last" (fixture: Fixture) {
+  set_time_limit(120s)
+  game = play_out(fixture)
+  expect game.plays.size == fixture.format.length()
+  expect game.plays.all(obeys_the_brief)
+}
+
+test "the same fixture and moves give the same match, and another seed gives another" {
+  fixture = new_match().fixture
+  expect play_out(fixture).plays == play_out(fixture).plays
+  expect new_match(seed: 1).turn != new_match(seed: 2).turn
+}
+
+test "neither team can move out of turn" {
+  var game = new_match()
+  expect game.defend(0) fails OutOfTurn {}
+  game.give_up()
+  expect game.give_up() fails OutOfTurn {}
+  expect game.kick(at("lemon")) fails OutOfTurn {}
+}
+
+test "nobody can move after the final whistle" {
+  var game = play_out(new_match(seed: u32(each(1..5))).fixture)
+  expect game.give_up() fails OutOfTurn {}
+  expect game.defend(0) fails OutOfTurn {}
+}
+
+test "the captain catches a pass if he's sent to where it comes down" {
+  var game = new_match()
+  game.give_up()
+  var second_try = copy game
+  game.defend(0)
+  :passed(landing) = game.plays[1].outcome() else panic("the rivals didn't complete their pass")
+  second_try.defend(landing)
+  expect second_try.plays[1].outcome() == :caught(landing, :captain)
+  expect second_try.is_turn_of(:home)
+}
