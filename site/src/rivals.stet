@@ -8,9 +8,9 @@ import ./weather
 // `ideas` is how many words a team thinks of for each kick, and `cover` is how much of the grass
 // its defenders begin by guarding. `seconds` is how long it leaves the player to think.
 pub table Rival | title: Str          | ideas: Size | cover: Int | seconds: Int? {
-  pocket        | "Pocket Rovers"     | 2           | 35         | none
-  concise       | "Concise City"      | 4           | 50         | 45
-  unabridged    | "Unabridged United" | 8           | 62         | 25
+  pocket        | "Pocket Rovers"     | 3           | 35         | none
+  concise       | "Concise City"      | 6           | 50         | 45
+  unabridged    | "Unabridged United" | 14          | 62         | 25
 }
 
 // In a gale only the longest kicks are worth a thought.
