@@ -6,6 +6,11 @@ import ./field { End, Wind }
 // A run of entries, which includes both of its ends.
 pub data Stretch { first: Entry, last: Entry } where first <= last
 
+pub fn Stretch.between(a: Entry, b: Entry) -> Stretch {
+  Stretch { first: min(a, b), last: max(a, b) }
+}
+
+pub fn Stretch.entries(self) -> List<Entry> { List.filled_by(@size(), i => @first + i) }
 pub fn Stretch.has(self, entry: Entry) -> Bool { @first <= entry <= @last }
 pub fn Stretch.size(self) -> Int { @last - @first + 1 }
 pub fn Stretch.middle(self) -> Entry { (@first + @last) / 2 }
@@ -66,8 +71,7 @@ pub fn line_up(goal: End, ball: Entry, wind: Wind, cover: Cover, edit rng: Rng) 
 }
 
 fn stretch_at(goal: End, depth: Entry, width: Int) -> Stretch {
-  (near, far) = (goal.entry_at(depth), goal.entry_at(depth + width - 1))
-  Stretch { first: min(near, far), last: max(near, far) }
+  Stretch.between(goal.entry_at(depth), goal.entry_at(depth + width - 1))
 }
 
 pub spec fn have_all_moved(before: Defense, after: Defense) -> Bool {

@@ -1,0 +1,81 @@
+// Sorts the words ahead of the ball into lanes, by what would come of kicking to them.
+import ./defense { Role, Stretch }
+import ./dictionary { Entry }
+import ./field
+import ./turn { Turn }
+
+pub type Prospect = open | guarded(Role) | goal
+
+pub data Lane { stretch: Stretch, prospect: Prospect }
+
+pub fn prospect_of(turn: Turn, target: Entry) -> Prospect {
+  match turn.outcome_of(target) {
+    :caught(_, role) => :guarded(role)
+    :goal | :own_goal => :goal
+    :passed(_) | :given_up => :open
+  }
+}
+
+// Covers the forward half of the range, in alphabetical order.
+pub fn ahead(turn: Turn) -> List<Lane> {
+  claim every lane in result {
+    every target in lane.stretch.first..=lane.stretch.last {
+      prospect_of(turn, target) == lane.prospect
+    }
+  }
+
+  reach = field_ahead(turn) else return []
+  var lanes = List<Lane>(), first = reach.first
+  for target in reach.first..=reach.last {
+    prospect = prospect_of(turn, target)
+    if target == reach.last or prospect_of(turn, target + 1) != prospect {
+      lanes.push(Lane { stretch: Stretch { first, last: target }, prospect })
+      first = min(target + 1, reach.last)
+    }
+  }
+
+  lanes
+}
+
+fn field_ahead(turn: Turn) -> Stretch? {
+  depth = turn.goal.depth_of(turn.ball)
+  if depth == 0 { return none }
+  Stretch.between(turn.goal.entry_at(depth - 1), turn.goal.entry_at(max(0, depth - field.range)))
+}
+
+// A lane that's worth aiming for. `stretch` runs between two guide words, and has `words` kicks.
+pub data Opening { stretch: Stretch, is_goal: Bool, words: Size }
+
+// Lists the best first, which is the one that gets nearest to the goal.
+pub fn openings(turn: Turn) -> List<Opening> {
+  var found = List<Opening>()
+  for lane in ahead(turn) {
+    if lane.prospect is :guarded(_) { continue }
+    stretch = without_giveaways(turn.ball, lane.stretch) else continue
+    found.push(Opening {
+      stretch,
+      is_goal: lane.prospect == :goal,
+      words: count_kicks(turn.ball, stretch),
+    })
+  }
+
+  if turn.goal == :z { found.reversed() } else { found }
+}
+
+// A guide word that could itself be played would give the answer away, so this draws the ends in to
+// words that can't, unless that would leave nothing to find. It's none if there's nothing anyway.
+fn without_giveaways(ball: Entry, whole: Stretch) -> Stretch? {
+  if count_kicks(ball, whole) == 0 { return none }
+  var first = whole.first, last = whole.last
+  while first < last and field.find_foul(ball, first) is none { first += 1 }
+  while first < last and field.find_foul(ball, last) is none { last -= 1 }
+  if last - first > 1 and count_kicks(ball, Stretch { first, last }) > 0 {
+    Stretch { first, last }
+  } else {
+    whole
+  }
+}
+
+fn count_kicks(ball: Entry, stretch: Stretch) -> Size {
+  stretch.entries().count(target => field.find_foul(ball, target) is none)
+}
