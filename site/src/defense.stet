@@ -15,6 +15,8 @@ pub fn Stretch.has(self, entry: Entry) -> Bool { @first <= entry <= @last }
 pub fn Stretch.size(self) -> Int { @last - @first + 1 }
 pub fn Stretch.middle(self) -> Entry { (@first + @last) / 2 }
 
+pub fn Stretch.label(self) -> Text { "{dictionary.word(@first)} – {dictionary.word(@last)}" }
+
 // A stretch of the same size, as near to being centered on `middle` as the field allows.
 pub fn Stretch.moved_to(self, middle: Entry) -> Stretch {
   claim result.size() == @size() and result.has(middle)

@@ -21,3 +21,17 @@ pub fn find(text: Str) -> Entry? {
   entry = place_of(text)
   if word(entry) == text { entry } else { none }
 }
+
+// The words that begin with one letter.
+pub data Chapter { letter: Text, first: Entry, size: Int }
+
+pub const chapters: List<Chapter> = "abcdefghijklmnopqrstuvwxyz".bytes.map(chapter_of)
+
+fn chapter_of(letter: u8) -> Chapter {
+  initial = "{Char(letter)}"
+  Chapter {
+    letter: initial.upper_ascii(),
+    first: place_of(initial),
+    size: words.count(text => text[0] == letter),
+  }
+}

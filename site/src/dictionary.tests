@@ -18,3 +18,6 @@ test "text that isn't a word has a place, but isn't found" {
 }
 
 expect place_of("") == 0 and word(place_of("goalk")) == "goalkeeper" and place_of("zzz") == size - 1
+
+expect chapters.sum(chapter => chapter.size) == size
+expect chapters[23].letter == "X" and word(chapters[23].first) == "xenon" and chapters[23].size == 3

@@ -6,7 +6,8 @@ import ./letters
 pub const range = 1_500
 pub const letters_needed = 3
 
-const penalty_area = 1_200
+// How far each penalty area reaches from its goal line.
+pub const penalty_area = 1_200
 
 // How many entries the wind carries a kick.
 pub type Wind = Int where 1 <= it <= dictionary.size

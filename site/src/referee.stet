@@ -1,6 +1,6 @@
 // Sets up each turn: who has the ball and where, the wind, and the defenders.
 import random { Rng }
-import ./defense { Cover }
+import ./defense { Role }
 import ./dictionary { Entry }
 import ./letters
 import ./rivals { Rival }
@@ -10,7 +10,7 @@ import ./weather
 
 pub data Fixture { format: Format, rival: Rival, seed: u32 }
 
-data Possession { team: Team, ball: Entry, passes: Size = 0 }
+data Possession { team: Team, ball: Entry, kicker: Role = :front, passes: Size = 0 }
 
 const home_cover = 30
 
@@ -65,8 +65,13 @@ fn set_piece(format: Format, kicks: Size, edit rng: Rng) -> Possession? {
 fn play_on(last: Play, edit rng: Rng) -> Possession {
   team = last.turn.team
   match last.outcome() {
-    :passed(ball) => Possession { team, ball, passes: last.turn.passes + 1 }
-    :caught(ball, _) => Possession { team: team.other(), ball }
+    :passed(ball) => Possession {
+      team,
+      ball,
+      kicker: last.turn.receiver(),
+      passes: last.turn.passes + 1,
+    }
+    :caught(ball, kicker) => Possession { team: team.other(), ball, kicker }
     :given_up => Possession { team: team.other(), ball: last.turn.ball }
     :goal => kickoff(team.other(), edit rng)
     :own_goal => kickoff(team, edit rng)
@@ -88,27 +93,17 @@ fn good_word_near(start: Entry) -> Entry {
 }
 
 fn announce(fixture: Fixture, kicks: Size, possession: Possession, edit rng: Rng) -> Turn {
-  Possession { team, ball, passes } = possession
+  Possession { team, ball, passes, .. } = possession
   goal = fixture.format.goal_for(team, kicks)
+  kicker = if goal.opposite().has_in_area(ball) { Role.keeper } else { possession.kicker }
 
   // A gale only ever blows for a keeper. In open play he gets one half of the time.
-  is_stormy = fixture.format.period(kicks) == :gale or rng.chance(0.5)
-  gale = if is_stormy and goal.opposite().has_in_area(ball) {
-    weather.gale(goal, ball, edit rng)
-  } else {
-    none
-  }
-
+  is_stormy = kicker == :keeper and (fixture.format.period(kicks) == :gale or rng.chance(0.5))
+  gale = if is_stormy { weather.gale(goal, ball, edit rng) } else { none }
   wind = gale else weather.breeze(edit rng)
 
   usual_cover = if team == :home { fixture.rival.cover } else { home_cover }
   cover = min(usual_cover + passes * cover_a_pass, 90)
-  Turn {
-    team,
-    goal,
-    ball,
-    wind,
-    passes,
-    defense: defense.line_up(goal, ball, wind, cover, edit rng),
-  }
+  lineup = defense.line_up(goal, ball, wind, cover, edit rng)
+  Turn { team, goal, ball, wind, defense: lineup, kicker, passes }
 }

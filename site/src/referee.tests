@@ -29,6 +29,12 @@ test "a defender who catches the ball attacks the other way from there" {
     and turn.passes == 0
 }
 
+test "whoever won the ball kicks it, unless it's in his keeper's area" {
+  expect after(sample_turn().kick(at("noble"))).kicker == sample_turn().receiver()
+  expect after(sample_turn().kick(at("money"))).kicker == :front
+  expect after(Turn { ..sample_turn(), ball: at("victory") }.give_up()).kicker == :keeper
+}
+
 test "a ball that's given up changes hands where it lies" {
   turn = after(sample_turn().give_up())
   expect turn.team == :away and turn.ball == at("melon")
@@ -49,7 +55,7 @@ test "the rivals kick off the second half, toward Z" {
 test "in stoppage time each keeper has a gale" (seed: u32) {
   (kicks, team) = each((30, Team.away), (31, Team.home))
   turn = after(sample_turn().give_up(), kicks: kicks, seed: seed)
-  expect turn.team == team and turn.is_keepers() and weather.is_gale(turn.wind)
+  expect turn.team == team and turn.kicker == :keeper and weather.is_gale(turn.wind)
 }
 
 fn gales_in_40_turns(ball: Entry) -> Int {

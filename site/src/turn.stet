@@ -16,11 +16,18 @@ pub data Turn {
   ball: Entry,
   wind: Wind,
   defense: Defense,
+  kicker: Role = :front,
   passes: Size = 0,  // How many passes in a row `team` has completed.
 }
 
-// In his own penalty area, it's the keeper who kicks.
-pub fn Turn.is_keepers(self) -> Bool { @goal.opposite().has_in_area(@ball) }
+// The teammate who runs onto a pass.
+pub fn Turn.receiver(self) -> Role {
+  match @kicker {
+    :keeper | :front => :back
+    :back => :captain
+    :captain => :front
+  }
+}
 
 pub fn Turn.with_captain_at(self, post: Entry) -> Turn {
   Turn { ..self, defense: Defense { ..@defense, captain: @defense.captain.moved_to(post) } }

@@ -23,7 +23,6 @@ test "a shot that reaches the line scores, and the keeper has one that's an entr
 
 test "a back pass that blows over the line scores for the other team" {
   turn = Turn { ..sample_turn(), ball: at("balance"), wind: 900 }
-  expect turn.is_keepers() and not sample_turn().is_keepers()
   expect turn.kick(at("able")).outcome() == :own_goal
   expect turn.kick(at("able")).scorer() == :away
 }

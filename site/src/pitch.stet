@@ -1,0 +1,77 @@
+// The picture of a turn: the ground, the stretches that are guarded, the players and the ball.
+import ./camera { Camera }
+import ./defense { Role }
+import ./dictionary
+import ./figures { Ball, Pin, Player, Slip }
+import ./ground { Ground, Stretched }
+import ./squad
+import ./turn { Outcome, Team, Turn }
+
+pub view Pitch(turn: Turn) {
+  live lens = camera.following(turn, none)
+
+  <svg
+    class="pitch"
+    class.wide={@lens.is_wide()}
+    role="img"
+    aria-label="The pitch, with the ball on {dictionary.word(turn.ball)}"
+  >
+    <Ground camera={@lens}/>
+    <Guarded camera={@lens} turn={turn}/>
+    <Players camera={@lens} turn={turn} outcome={none}/>
+    <Pin x={@lens.x_of(turn.ball)} y={squad.ball_y}>
+      <Ball/>
+      <Slip text={dictionary.word(turn.ball)} transform="translate(0 19)"/>
+    </Pin>
+  </svg>
+}
+
+view Guarded(camera: Camera, turn: Turn) {
+  <Stretched camera={camera}>
+    for role in Role.all {
+      stretch = turn.defense.stretch(role)
+      <rect
+        class="guarded {turn.team.other().name} {role.name}"
+        y={ground.top}
+        width="1"
+        height={ground.bottom - ground.top}
+        style.transform="translateX({stretch.first}px) scaleX({stretch.size()})"
+      />
+    }
+  </Stretched>
+}
+
+view Players(camera: Camera, turn: Turn, outcome: Outcome?) {
+  for team in Team.all {
+    is_attacking = team == turn.team
+    facing = if is_attacking { turn.goal.step } else { -turn.goal.step }
+    for role in Role.all {
+      spot = squad.spot(turn, outcome, team, role)
+      is_on_the_ball = spot.y == squad.ball_y
+      <Pin x={camera.x_of(spot.entry)} y={spot.y}>
+        // Whoever has the ball stands behind it.
+        <g
+          class="stance"
+          style.transform="translateX({if is_on_the_ball { -22 * facing } else { 0 }}px)"
+        >
+          <Player
+            team={team}
+            is_keeper={role == :keeper}
+            facing={facing}
+            is_kicking={is_attacking and role == turn.kicker and outcome is not none}
+          />
+        </g>
+        if not is_attacking and not is_on_the_ball { <Caption turn={turn} role={role}/> }
+      </Pin>
+    }
+  }
+}
+
+view Caption(turn: Turn, role: Role) {
+  live stretch = turn.defense.stretch(role)
+
+  <g class="caption">
+    <text class="name" y="17">{squad.name(turn.team.other(), role)}</text>
+    <text class="words" y="33">{@stretch.label()}</text>
+  </g>
+}
