@@ -6,6 +6,10 @@
   --font-heading: "Iowan Old Style", "Palatino Linotype", Palatino, Georgia, "Liberation Serif", serif;
   --radius: 8px;
 
+  --good: light-dark(#17692f, #6fdc8c);
+  --golden: light-dark(#8a5a00, #ffd24a);
+  --bad: light-dark(#b3261e, #ff9188);
+
   /* The stadium keeps these colors in dark mode too. */
   --ink: #221e19;
   --paper: #fffaf0;
@@ -19,7 +23,20 @@
   --figure-scale: 1;
 }
 
-body { background: light-dark(#f5eedd, #191713); }
+html, body { background: light-dark(#f5eedd, #191713); }
+
+.page { display: grid; grid-template-columns: minmax(0, 1fr); gap: 0.9rem; max-width: 1320px; margin-inline: auto; padding: 0.9rem 1.25rem 2rem; }
+
+.masthead { display: grid; grid-template-columns: 1fr auto 1fr; gap: 1rem; align-items: center; }
+.masthead h1 { font-size: 1.3rem; }
+
+.stadium { position: relative; overflow: hidden; border-radius: 12px; box-shadow: 0 2px 10px #0003; }
+
+.dugout { display: grid; grid-template-columns: 1.25fr 1fr 1fr; gap: 1rem 2.25rem; align-items: start; }
+.dugout > * { min-width: 0; }
+.dugout h2 { color: var(--muted-foreground); font: 700 0.78rem var(--font-sans); letter-spacing: 0.07em; text-transform: uppercase; }
+.controls { display: grid; grid-template-columns: minmax(0, 1fr); gap: 0.65rem; }
+i { font-family: var(--font-heading); font-size: 1.12em; }
 
 @media (max-width: 760px) {
   :root { --figure-scale: 0.72; }

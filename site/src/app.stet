@@ -1,9 +1,19 @@
-import ./game { Game }
+import ./attack { Attack }
+import ./defend { Defend }
 import ./pitch { Pitch }
-import ./referee { Fixture }
-
-var current = Game(Fixture { format: :full, rival: :pocket, seed: 1 })
+import ./scoreboard { Scoreboard }
+import ./session
 
 view Page() {
-  <main style.overflow="hidden"><Pitch turn={@current.turn}/></main>
+  <main class="page">
+    <header class="masthead">
+      <h1>"The Dictionary Goalkeeper"</h1>
+      <Scoreboard/>
+    </header>
+    <div class="stadium"><Pitch turn={session.turn}/></div>
+    <div class="dugout">
+      if session.current.is_turn_of(:home) { <Attack/> }
+      if session.current.is_turn_of(:away) { <Defend/> }
+    </div>
+  </main>
 }

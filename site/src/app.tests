@@ -1,7 +1,62 @@
-import test_tabs { css, open_tab }
+import test_tabs { css }
+import ./dictionary
+import ./playing { ball_word, kick, open_match, text_of }
 
-test "the pitch has both teams, and four stretches are guarded" with test_tabs {
-  tab = open_tab("/")
+with test_tabs
+
+test "the pitch has both teams, and says what each defender guards" {
+  tab = open_match()
   expect tab.count(css(".player.home")) == 4 and tab.count(css(".player.away")) == 4
-  expect tab.count(css(".guarded.away")) == 4
+  expect tab.texts(css(".caption .name")) == ["Webster", "Johnson", "Roget", "Murray"]
+  expect tab.texts(css(".caption .words"))[1..]
+    == ["puffy – rainy", "perish – planetary", "overlord – partridge"]
+}
+
+test "a pass comes down where the page said it would, and the defenders move" {
+  tab = open_match()
+  before = tab.texts(css(".caption .words"))
+  tab.type("Your word", " Pencil")
+  expect tab.texts(css(".tiles .lit")) == ["i", "n", "l", "e"]
+  expect text_of(tab, ".advice") == "Lands in the open on “prolong”, 1,679 forward."
+  expect tab.texts(css(".caption .words")) == before
+
+  kick(tab, "pencil")
+  expect ball_word(tab) == "prolong"
+    and tab.value("Your word") == ""
+    and tab.is_focused("Your word")
+  expect tab.texts(css(".caption .words")).all(guarded => not before.has(guarded))
+  expect text_of(tab, ".clock") == "6′"
+}
+
+test "a mistake costs nothing, and is explained" {
+  (word, reason) = each(
+    ("", "Type a word with three of these letters."),
+    ("penc", "That isn’t in this dictionary. Try a plain form, without -s or -ed."),
+    ("pencils", "That isn’t in this dictionary. Try a plain form, without -s or -ed."),
+    ("mingle", "The ball is already on “mingle”."),
+    ("moon", "“moon” shares 2 letters with “mingle”, and needs 3."),
+  )
+  tab = open_match()
+  kick(tab, word)
+  expect text_of(tab, ".advice") == reason and tab.value("Your word") == word
+  expect ball_word(tab) == "mingle" and text_of(tab, ".clock") == "3′"
+}
+
+test "a kick to a defender hands him the ball" {
+  tab = open_match()
+  kick(tab, "nimble")
+  expect ball_word(tab) == "parameter"
+  expect tab.is_visible("Their ball · Murray to kick toward A")
+}
+
+test "the player moves the captain before the rivals kick" {
+  tab = open_match()
+  tab.click("Give up the ball")
+  expect ball_word(tab) == "mingle"
+  tab.type("Captain’s position", "5000")
+  guarded = "{dictionary.word(4_926)} – {dictionary.word(5_075)}"
+  expect tab.is_visible("Woolf guards {guarded}")
+    and tab.texts(css(".caption .words"))[2] == guarded
+  tab.click("Let them kick")
+  expect text_of(tab, ".clock") == "9′"
 }

@@ -1,0 +1,59 @@
+// Tells the player what their word would do, before they kick it.
+import ./aim { Aim }
+import ./dictionary { Entry, word }
+import ./field { Foul }
+import ./letters
+import ./squad
+import ./turn { Outcome, Turn }
+
+pub type Tone = plain | good | goal | bad
+
+pub data Advice { text: Text, tone: Tone = :plain }
+
+// An unfinished word only counts as a mistake once the player has tried to kick it.
+pub fn on_aim(turn: Turn, aim: Aim, has_tried: Bool) -> Advice {
+  match aim {
+    :blank => Advice { text: "Type a word with three of these letters." }
+    :unfinished(_) if not has_tried => Advice { text: "Keep typing…" }
+    :unfinished(_) | :unknown(_) => Advice {
+      text: "That isn’t in this dictionary. Try a plain form, without -s or -ed.",
+      tone: :bad,
+    }
+    :foul(target, foul) => Advice { text: on_foul(turn.ball, target, foul), tone: :bad }
+    :legal(_, outcome) => on_outcome(turn, outcome)
+  }
+}
+
+fn on_foul(ball: Entry, target: Entry, foul: Foul) -> Text {
+  match foul {
+    :same_word => "The ball is already on “{word(ball)}”."
+    :out_of_range => {
+      excess = (target - ball).abs() - field.range
+      "“{word(target)}” is {excess.with_noun("entry", "entries")} out of range."
+    }
+    :too_few_letters => {
+      count = letters.shared(word(ball), word(target)).size
+      "“{word(target)}” shares {count.with_noun("letter", "letters")} with “{word(ball)}”, and needs 3."
+    }
+  }
+}
+
+fn on_outcome(turn: Turn, outcome: Outcome) -> Advice {
+  match outcome {
+    :passed(entry) => {
+      gain = (entry - turn.ball) * turn.goal.step
+      way = if gain > 0 { "forward" } else { "back" }
+      Advice {
+        text: "Lands in the open on “{word(entry)}”, {gain.abs().with_commas()} {way}.",
+        tone: :good,
+      }
+    }
+    :caught(entry, role) => Advice {
+      text: "Lands on “{word(entry)}”, where {squad.name(turn.team.other(), role)} is waiting.",
+      tone: :bad,
+    }
+    :goal => Advice { text: "That’s over the line. Shoot!", tone: :goal }
+    :own_goal => Advice { text: "Careful! That blows into your own goal.", tone: :bad }
+    :given_up => Advice { text: "" }
+  }
+}

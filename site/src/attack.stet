@@ -1,0 +1,48 @@
+// The controls for the player's own kick.
+import ./advice
+import ./aim
+import ./dictionary
+import ./field
+import ./letters
+import ./session
+import ./squad
+import ./tiles { Tiles }
+
+pub view Attack() {
+  live ball = dictionary.word(session.turn.ball)
+  live shared = letters.shared(@ball, aim.tidy(session.typed))
+  live said = advice.on_aim(session.turn, session.typed_aim, session.has_tried)
+
+  <section class="controls" aria-label="Your kick">
+    <h2>
+      "Your ball · {squad.name(:home, session.turn.kicker)} to kick toward {session.turn.goal.letter}"
+    </h2>
+    <div class="ball-word">
+      <Tiles word={@ball} lit={@shared}/>
+      <span class="tally" class.enough={@shared.size >= field.letters_needed}>
+        "{min(@shared.size, field.letters_needed)} of {field.letters_needed}"
+      </span>
+    </div>
+    <form on.submit={session.kick()}>
+      <input
+        id="word"
+        aria-label="Your word"
+        aria-describedby="advice"
+        placeholder="your word"
+        autofocus
+        autocomplete="off"
+        autocapitalize="none"
+        spellcheck="false"
+        enterkeyhint="go"
+        maxlength="24"
+        value={session.typed}
+        on.input={session.set_typed(value)}
+      />
+      <button class="primary">"Kick"</button>
+    </form>
+    <p id="advice" class="advice {@said.tone.name}-advice" role="status">{@said.text}</p>
+    <div class="row">
+      <button class="small" on.click={session.give_up()}>"Give up the ball"</button>
+    </div>
+  </section>
+}
