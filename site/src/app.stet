@@ -10,7 +10,14 @@ view Page() {
       <h1>"The Dictionary Goalkeeper"</h1>
       <Scoreboard/>
     </header>
-    <div class="stadium"><Pitch turn={session.turn}/></div>
+    <div class="stadium">
+      <Pitch
+        turn={session.turn}
+        aim={session.typed_aim}
+        kicked={session.showing?.target}
+        progress={session.progress}
+      />
+    </div>
     <div class="dugout">
       if session.current.is_turn_of(:home) { <Attack/> }
       if session.current.is_turn_of(:away) { <Defend/> }

@@ -1,6 +1,6 @@
-import test_tabs { css }
+import test_tabs { css, wait }
 import ./dictionary
-import ./playing { ball_word, kick, open_match, text_of }
+import ./playing { ball_word, kick, open_match, settle, text_of }
 
 with test_tabs
 
@@ -52,11 +52,37 @@ test "a kick to a defender hands him the ball" {
 test "the player moves the captain before the rivals kick" {
   tab = open_match()
   tab.click("Give up the ball")
+  settle()
   expect ball_word(tab) == "mingle"
   tab.type("Captain’s position", "5000")
   guarded = "{dictionary.word(4_926)} – {dictionary.word(5_075)}"
   expect tab.is_visible("Woolf guards {guarded}")
     and tab.texts(css(".caption .words"))[2] == guarded
   tab.click("Let them kick")
+  settle()
   expect text_of(tab, ".clock") == "9′"
+}
+
+test "the pitch previews the word and its landing, and the ball follows them" {
+  tab = open_match()
+  tab.type("Your word", "pencil")
+  expect tab.texts(css(".preview .slip")) == ["pencil", "prolong"]
+  tab.press("enter")
+  wait(800ms)
+  expect text_of(tab, ".match-ball text") == "pencil" and tab.count(css(".preview")) == 0
+  wait(1_700ms)
+  expect text_of(tab, ".match-ball text") == "prolong | +560"
+}
+
+test "pressing Enter again while the ball is in the air doesn't kick twice" {
+  tab = open_match()
+  tab.type("Your word", "pencil")
+  for _ in 0..3 {
+    tab.press("enter")
+    wait(500ms)
+  }
+
+  expect tab.is_disabled("Give up the ball")
+  settle()
+  expect ball_word(tab) == "prolong" and text_of(tab, ".clock") == "6′"
 }

@@ -11,6 +11,7 @@ import ./tiles { Tiles }
 pub view Attack() {
   live ball = dictionary.word(session.turn.ball)
   live shared = letters.shared(@ball, aim.tidy(session.typed))
+  live is_waiting = not session.can_move(:home)
   live said = advice.on_aim(session.turn, session.typed_aim, session.has_tried)
 
   <section class="controls" aria-label="Your kick">
@@ -29,20 +30,23 @@ pub view Attack() {
         aria-label="Your word"
         aria-describedby="advice"
         placeholder="your word"
-        autofocus
+        autofocus={not @is_waiting}
         autocomplete="off"
         autocapitalize="none"
         spellcheck="false"
         enterkeyhint="go"
         maxlength="24"
+        readonly={@is_waiting}
         value={session.typed}
         on.input={session.set_typed(value)}
       />
-      <button class="primary">"Kick"</button>
+      <button class="primary" aria-disabled={@is_waiting}>"Kick"</button>
     </form>
     <p id="advice" class="advice {@said.tone.name}-advice" role="status">{@said.text}</p>
     <div class="row">
-      <button class="small" on.click={session.give_up()}>"Give up the ball"</button>
+      <button class="small" disabled={@is_waiting} on.click={session.give_up()}>
+        "Give up the ball"
+      </button>
     </div>
   </section>
 }

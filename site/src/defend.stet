@@ -7,6 +7,7 @@ import ./tiles { Tiles }
 
 pub view Defend() {
   live lens = camera.following(session.turn, none)
+  live is_waiting = not session.can_move(:away)
   live captain = squad.name(:home, :captain)
   live guarded = session.turn.defense.captain.label()
 
@@ -22,7 +23,8 @@ pub view Defend() {
         type="range"
         aria-label="Captain’s position"
         aria-valuetext={@guarded}
-        autofocus
+        autofocus={not @is_waiting}
+        disabled={@is_waiting}
         min={@lens.entry_at(0.0)}
         max={@lens.entry_at(100.0)}
         value={session.captain_post}
@@ -31,7 +33,9 @@ pub view Defend() {
       />
     </label>
     <div class="row">
-      <button class="primary" on.click={session.defend()}>"Let them kick"</button>
+      <button class="primary" disabled={@is_waiting} on.click={session.defend()}>
+        "Let them kick"
+      </button>
     </div>
   </section>
 }

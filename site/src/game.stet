@@ -30,7 +30,17 @@ pub fn Game.period(self) -> Period { @fixture.format.period(@plays.size) }
 
 pub fn Game.is_turn_of(self, team: Team) -> Bool { @period() != :over and @turn.team == team }
 
-pub fn Game.goals(self, team: Team) -> Int { @plays.count(play => play.scorer() == team) }
+pub fn goals(plays: [Play], team: Team) -> Int { plays.count(play => play.scorer() == team) }
+
+pub type Move = kick(Entry) | give_up | defend(post: Entry)
+
+pub fn Game.make(edit self, move: Move) {
+  match move {
+    :kick(target) => @kick(target)
+    :give_up => @give_up()
+    :defend(post) => @defend(post)
+  }
+}
 
 // The player's kick.
 pub fn Game.kick(edit self, target: Entry) {

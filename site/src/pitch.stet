@@ -1,14 +1,18 @@
 // The picture of a turn: the ground, the stretches that are guarded, the players and the ball.
+import ./aim { Aim }
+import ./ball { MatchBall, Preview }
 import ./camera { Camera }
 import ./defense { Role }
-import ./dictionary
-import ./figures { Ball, Pin, Player, Slip }
+import ./dictionary { Entry }
+import ./figures { Pin, Player }
 import ./ground { Ground, Stretched }
 import ./squad
 import ./turn { Outcome, Team, Turn }
 
-pub view Pitch(turn: Turn) {
-  live lens = camera.following(turn, none)
+// `kicked` is the word that the ball is flying to, and `progress` runs from 0 to 1 as it does.
+pub view Pitch(turn: Turn, aim: Aim, kicked: Entry?, progress: F64) {
+  live lens = camera.following(turn, if aim is :legal(target, _) { target } else { kicked })
+  live outcome = kicked.map(target => turn.outcome_of(target))
 
   <svg
     class="pitch"
@@ -18,11 +22,9 @@ pub view Pitch(turn: Turn) {
   >
     <Ground camera={@lens}/>
     <Guarded camera={@lens} turn={turn}/>
-    <Players camera={@lens} turn={turn} outcome={none}/>
-    <Pin x={@lens.x_of(turn.ball)} y={squad.ball_y}>
-      <Ball/>
-      <Slip text={dictionary.word(turn.ball)} transform="translate(0 19)"/>
-    </Pin>
+    <Players camera={@lens} turn={turn} outcome={@outcome}/>
+    if kicked is none { <Preview camera={@lens} turn={turn} aim={aim}/> }
+    <MatchBall camera={@lens} turn={turn} target={kicked} progress={progress}/>
   </svg>
 }
 

@@ -1,12 +1,20 @@
 // Steps that the page tests share.
-import test_tabs { BrowserTab, css, open_tab }
+import test_tabs { BrowserTab, css, open_tab, wait }
 
 // This match begins on "mingle", with a wind of 560.
-pub fn open_match() -> BrowserTab { open_tab("/") }
+pub fn open_match() -> BrowserTab {
+  tab = open_tab("/")
+  tab.set_frame_rate(5)
+  tab
+}
+
+// Waits for the longest flight, and for what's shown after it.
+pub fn settle() { wait(7s) }
 
 pub fn kick(tab: BrowserTab, word: Str) {
   tab.type("Your word", word)
   tab.press("enter")
+  settle()
 }
 
 pub fn text_of(tab: BrowserTab, selector: Str) -> Text { tab.texts(css(selector)).join(" | ") }

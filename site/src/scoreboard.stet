@@ -1,3 +1,4 @@
+import ./game
 import ./session
 import ./squad
 
@@ -7,7 +8,9 @@ pub view Scoreboard() {
 
   <div class="scoreboard" role="group" aria-label="Score">
     <span class="team home">{squad.home_title}</span>
-    <span class="score">"{session.current.goals(:home)} – {session.current.goals(:away)}"</span>
+    <span class="score">
+      "{game.goals(session.plays, :home)} – {game.goals(session.plays, :away)}"
+    </span>
     <span class="team away">{@fixture.rival.title}</span>
     <span class="clock">
       if session.current.period() == :over { "Full time" } else { {@fixture.format.clock(@kicks)} }

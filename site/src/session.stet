@@ -1,8 +1,10 @@
 // The match that's being played, and what the player is doing in it.
 import ./aim
 import ./dictionary { Entry }
-import ./game { Game }
+import ./game { Game, Move }
 import ./referee { Fixture }
+import ./turn { Play, Team }
+import ./weather
 
 pub var current = Game(Fixture { format: :full, rival: :pocket, seed: 1 })
 
@@ -12,9 +14,17 @@ pub var has_tried = false
 // Where the player has sent the captain during this turn of the rivals'.
 var post: Entry? = none
 
+// The play that's being shown. `current` stays as it was before it, until the showing is over.
+pub var showing: Play? = none
+pub var progress = 0.0
+
+pub live landed = if @progress == 1.0 { @showing } else { none }
+pub live plays = if @landed is some(play) { @current.plays + [play] } else { @current.plays }
 pub live captain_post = @post else @current.turn.defense.captain.middle()
 pub live turn = @current.turn.with_captain_at(@captain_post)
 pub live typed_aim = aim.assess(@current.turn, @typed)
+
+pub fn can_move(team: Team) -> Bool { @current.is_turn_of(team) and @showing is none }
 
 pub fn set_typed(text: Str) {
   @typed = text
@@ -22,30 +32,48 @@ pub fn set_typed(text: Str) {
 }
 
 pub fn send_captain(entry: Entry) {
-  if @current.is_turn_of(:away) { @post = entry }
+  if can_move(:away) { @post = entry }
 }
 
 pub fn kick() {
-  :legal(target, _) = @typed_aim else {
-    @has_tried = true
-    return
+  if @typed_aim is :legal(target, _) { make(:kick(target)) } else { @has_tried = true }
+}
+
+pub fn give_up() { make(:give_up) }
+
+pub fn defend() { make(:defend(@captain_post)) }
+
+action make(move: Move) {
+  skip if running
+
+  var next = copy @current
+  next.make(move)
+  play = next.plays.last() else return
+  @showing = play
+  if play.target is not none {
+    await fly(if weather.is_gale(play.turn.wind) { 4s } else { 2.2s })
   }
 
-  @current.kick(target)
-  begin_turn()
+  @progress = 1.0
+  await sleep(if play.outcome() is :passed(_) { 400ms } else { 1.6s })
+  begin_turn(next)
 }
 
-pub fn give_up() {
-  @current.give_up()
-  begin_turn()
+fn fly(time: Duration) {
+  var last_frame = await Window.next_frame()
+  while @progress < 1.0 {
+    now = await Window.next_frame()
+
+    // A hidden tab gets no frames, so a long gap counts as a short one.
+    @progress = min(@progress + min(now - last_frame, 250.0) / F64(time.ms()), 1.0)
+    last_frame = now
+  }
 }
 
-pub fn defend() {
-  @current.defend(@captain_post)
-  begin_turn()
-}
-
-fn begin_turn() {
-  set_typed("")
+fn begin_turn(take next: Game) {
+  @current = next
+  @showing = none
+  @progress = 0.0
   @post = none
+  set_typed("")
 }

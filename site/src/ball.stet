@@ -1,0 +1,53 @@
+// The ball on the pitch, and the line that shows where a word would send it.
+import ./aim { Aim }
+import ./camera { Camera }
+import ./dictionary { Entry, word }
+import ./figures { Ball, Pin, Slip }
+import ./flight
+import ./squad { ball_y }
+import ./turn { Turn }
+
+// `target` is the word that it has been kicked to, if it's in the air.
+pub view MatchBall(camera: Camera, turn: Turn, target: Entry?, progress: F64) {
+  live point = if target is some(entry) {
+    flight.arc(camera, turn, entry).point(progress)
+  } else {
+    (camera.x_of(turn.ball), ball_y)
+  }
+
+  live below = if target is some(entry) {
+    flight.entry_below(turn, entry, progress)
+  } else {
+    turn.ball
+  }
+
+  live carried = flight.carried(turn, progress)
+
+  <Pin class="match-ball" x={@point.0} y={@point.1} is_instant={progress > 0.0}>
+    <Ball spin={progress * 1_080.0 * F64(turn.goal.step)}/>
+    if @below is some(entry) { <Slip text={word(entry)} transform="translate(0 19)"/> }
+    if @carried > 0 and @below is not none {
+      <text class="carried" y="-26">"+{@carried.with_commas()}"</text>
+    }
+  </Pin>
+}
+
+pub view Preview(camera: Camera, turn: Turn, aim: Aim) {
+  if aim is :legal(target, outcome) {
+    path = flight.arc(camera, turn, target)
+    is_safe = outcome is :passed(_) | :goal
+    <g class="preview" class.unsafe={not is_safe}>
+      <svg viewBox="0 0 100 100" preserveAspectRatio="none" overflow="visible">
+        <path class="boot" d={path.rising_path()}/>
+        <path class="breeze" d={path.falling_path()}/>
+      </svg>
+      <Pin x={path.peak} y={flight.peak_y} is_instant={true}><Slip text={word(target)}/></Pin>
+      <Pin x={path.end} y={ball_y} is_instant={true}>
+        <ellipse class="spot" rx="15" ry="6"/>
+        if outcome is :passed(entry) | :caught(entry, _) {
+          <Slip text={word(entry)} transform="translate(0 22)"/>
+        }
+      </Pin>
+    </g>
+  }
+}
