@@ -30,8 +30,6 @@ html, body { background: light-dark(#f5eedd, #191713); }
 .masthead { display: grid; grid-template-columns: 1fr auto 1fr; gap: 1rem; align-items: center; }
 .masthead h1 { font-size: 1.3rem; }
 
-.stadium { position: relative; overflow: hidden; border-radius: 12px; box-shadow: 0 2px 10px #0003; }
-
 .dugout { display: grid; grid-template-columns: 1.25fr 1fr 1fr; gap: 1rem 2.25rem; align-items: start; }
 .dugout > * { min-width: 0; }
 .dugout h2 { color: var(--muted-foreground); font: 700 0.78rem var(--font-sans); letter-spacing: 0.07em; text-transform: uppercase; }

@@ -1,8 +1,9 @@
 import ./attack { Attack }
 import ./defend { Defend }
-import ./pitch { Pitch }
+import ./openings { Openings }
 import ./scoreboard { Scoreboard }
 import ./session
+import ./stadium { Stadium }
 
 view Page() {
   <main class="page">
@@ -10,17 +11,17 @@ view Page() {
       <h1>"The Dictionary Goalkeeper"</h1>
       <Scoreboard/>
     </header>
-    <div class="stadium">
-      <Pitch
-        turn={session.turn}
-        aim={session.typed_aim}
-        kicked={session.showing?.target}
-        progress={session.progress}
-      />
-    </div>
+    <Stadium
+      turn={session.turn}
+      aim={session.typed_aim}
+      kicked={session.showing?.target}
+      progress={session.progress}
+      on.point={session.send_captain(value)}
+    ></Stadium>
     <div class="dugout">
       if session.current.is_turn_of(:home) { <Attack/> }
       if session.current.is_turn_of(:away) { <Defend/> }
+      <Openings/>
     </div>
   </main>
 }

@@ -5,11 +5,20 @@ import ./session
 import ./squad
 import ./tiles { Tiles }
 
+// An arrow key moves the captain by this many entries, since one at a time would take all day.
+const stride = 50
+
 pub view Defend() {
   live lens = camera.following(session.turn, none)
   live is_waiting = not session.can_move(:away)
   live captain = squad.name(:home, :captain)
   live guarded = session.turn.defense.captain.label()
+
+  fn step(entries: Int) {
+    session.send_captain(
+      (session.captain_post + entries).clamp(@lens.entry_at(0.0), @lens.entry_at(100.0))
+    )
+  }
 
   <section class="controls" aria-label="Their kick">
     <h2>
@@ -29,6 +38,8 @@ pub view Defend() {
         max={@lens.entry_at(100.0)}
         value={session.captain_post}
         on.input={session.send_captain(value)}
+        on.keydown.left.prevent={step(-stride)}
+        on.keydown.right.prevent={step(stride)}
         on.keydown.enter={session.defend()}
       />
     </label>

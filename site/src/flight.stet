@@ -10,7 +10,7 @@ import ./turn { Turn }
 const risen = 0.28
 const released = 0.45
 
-pub const peak_y = 12.0
+pub const peak_y = 5.0
 
 // The three points that a kick passes through, as percentages of the picture's width.
 pub data Arc { start: F64, peak: F64, end: F64 }

@@ -46,6 +46,12 @@ fn field_ahead(turn: Turn) -> Stretch? {
 // A lane that's worth aiming for. `stretch` runs between two guide words, and has `words` kicks.
 pub data Opening { stretch: Stretch, is_goal: Bool, words: Size }
 
+// Where the opening's kicks come down. It's none for those that cross the line.
+pub fn Opening.landings(self, turn: Turn) -> Stretch? {
+  shift = turn.goal.step * turn.wind
+  Stretch { first: try Entry.of(@stretch.first + shift), last: try Entry.of(@stretch.last + shift) }
+}
+
 // Lists the best first, which is the one that gets nearest to the goal.
 pub fn openings(turn: Turn) -> List<Opening> {
   var found = List<Opening>()

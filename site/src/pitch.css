@@ -1,15 +1,16 @@
 .pitch {
+  position: relative;
   display: block;
   width: 100%;
-  height: clamp(230px, 100dvh - 490px, 420px);
+  height: clamp(230px, 100dvh - 450px, 420px);
   overflow: visible;
   background: var(--grass);
-  user-select: none;
 }
 
 .guarded { transition: transform var(--pan), fill var(--pan); }
-.guarded.home { fill: #1546d0; fill-opacity: 0.5; }
-.guarded.away { fill: #e8323c; fill-opacity: 0.55; }
+.guarded.home { fill: #4f86ff; fill-opacity: 0.62; }
+.guarded.away { fill: #ff5f6b; fill-opacity: 0.68; }
+.guarded.home.captain { fill: #7fd8ff; }
 .stance { transition: transform var(--pan); }
 
 .caption { fill: white; text-anchor: middle; paint-order: stroke; stroke: #10301bb0; stroke-width: 3; stroke-linejoin: round; }

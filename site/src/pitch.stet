@@ -6,25 +6,25 @@ import ./defense { Role }
 import ./dictionary { Entry }
 import ./figures { Pin, Player }
 import ./ground { Ground, Stretched }
+import ./ruler { Ruler }
 import ./squad
 import ./turn { Outcome, Team, Turn }
 
-// `kicked` is the word that the ball is flying to, and `progress` runs from 0 to 1 as it does.
-pub view Pitch(turn: Turn, aim: Aim, kicked: Entry?, progress: F64) {
-  live lens = camera.following(turn, if aim is :legal(target, _) { target } else { kicked })
+pub view Pitch(camera: Camera, turn: Turn, aim: Aim, kicked: Entry?, progress: F64) {
   live outcome = kicked.map(target => turn.outcome_of(target))
 
   <svg
     class="pitch"
-    class.wide={@lens.is_wide()}
+    class.wide={camera.is_wide()}
     role="img"
     aria-label="The pitch, with the ball on {dictionary.word(turn.ball)}"
   >
-    <Ground camera={@lens}/>
-    <Guarded camera={@lens} turn={turn}/>
-    <Players camera={@lens} turn={turn} outcome={@outcome}/>
-    if kicked is none { <Preview camera={@lens} turn={turn} aim={aim}/> }
-    <MatchBall camera={@lens} turn={turn} target={kicked} progress={progress}/>
+    <Ground camera={camera}/>
+    <Guarded camera={camera} turn={turn}/>
+    <Ruler camera={camera} turn={turn} typed_place={aim.place()}/>
+    <Players camera={camera} turn={turn} outcome={@outcome}/>
+    if kicked is none { <Preview camera={camera} turn={turn} aim={aim}/> }
+    <MatchBall camera={camera} turn={turn} target={kicked} progress={progress}/>
   </svg>
 }
 

@@ -1,0 +1,11 @@
+.overview { position: relative; display: block; width: 100%; height: 26px; overflow: visible; }
+.tab { fill: #efe4c8; }
+.tab.odd { fill: #dfd0aa; }
+text { fill: var(--ink); font: 700 14px var(--font-heading); text-anchor: middle; }
+.in-view { fill: #1d8a3e55; transition: transform var(--pan); }
+circle { fill: white; stroke: var(--ink); stroke-width: 2; }
+
+@media (max-width: 760px) {
+  text { font-size: 11px; }
+  .narrow { display: none; }
+}

@@ -1,0 +1,36 @@
+// The whole field in one strip, like a dictionary's thumb index, with the part in view picked out.
+import ./camera { Camera, length }
+import ./dictionary { Entry }
+import ./figures { Pin }
+
+const whole = Camera { left: 0.0, width: length }
+
+// A tab with fewer words than this has no room for its letter.
+const smallest_labeled = 100
+const smallest_on_a_phone = 350
+
+pub view Overview(camera: Camera, ball: Entry) {
+  <svg class="overview" aria-hidden="true">
+    for i, chapter in dictionary.chapters key i {
+      <svg
+        x="{whole.x(F64(chapter.first))}%"
+        width="{whole.x(F64(chapter.size))}%"
+        overflow="visible"
+      >
+        <rect class="tab" class.odd={i % 2 == 1} width="100%" height="100%"/>
+        if chapter.size >= smallest_labeled {
+          <text class.narrow={chapter.size < smallest_on_a_phone} x="50%" y="18">
+            {chapter.letter}
+          </text>
+        }
+      </svg>
+    }
+    <rect
+      class="in-view"
+      width="100%"
+      height="100%"
+      style.transform="translateX({whole.x(camera.left)}%) scaleX({camera.width / length})"
+    />
+    <Pin x={whole.x_of(ball)} y={88.0}><circle r="5"/></Pin>
+  </svg>
+}

@@ -1,0 +1,56 @@
+// The strip along the near touchline. It shows the kicker's range, and a ribbon leads from each
+// lane in it to where the wind would put the ball.
+import ./camera { Camera }
+import ./dictionary { Entry }
+import ./figures { Pin }
+import ./ground { Stretched }
+import ./lanes { Lane }
+import ./turn { Turn }
+
+const top = 90
+const entries_a_tick = 100
+
+pub view Ruler(camera: Camera, turn: Turn, typed_place: Entry?) {
+  live ahead = lanes.ahead(turn)
+
+  <rect class="track" y="{top}%" width="100%" height="{100 - top}%"/>
+  <Stretched camera={camera}>
+    <g class="lanes {turn.team.name}" key={turn.ball}>
+      for i, lane in @ahead key i {
+        <g
+          class={match lane.prospect {
+            :open => "open"
+            :guarded(_) => "shut"
+            :goal => "scoring"
+          }}
+        >
+          <polygon points={ribbon(turn, lane)}/>
+          <rect x={lane.stretch.first} y={top} width={lane.stretch.size()} height={100 - top}/>
+        </g>
+      }
+    </g>
+  </Stretched>
+  if not camera.is_wide() { <Ticks camera={camera}/> }
+  if typed_place is some(place) {
+    <Pin class="pointer" x={camera.x_of(place).clamp(1.0, 99.0)} y={F64(top)} is_instant={true}>
+      <path d="M0 5 L-8 -9 H8 Z"/>
+    </Pin>
+  }
+}
+
+fn ribbon(turn: Turn, lane: Lane) -> Text {
+  (left, right) = (lane.stretch.first, lane.stretch.last + 1)
+  shift = turn.goal.step * turn.wind
+  "{left},{top} {right},{top} {right + shift},{ground.bottom} {left + shift},{ground.bottom}"
+}
+
+view Ticks(camera: Camera) {
+  for tick in 0..=dictionary.size / entries_a_tick {
+    entry = tick * entries_a_tick
+    <Pin x={camera.x_of(entry)} y={F64(top + 100) / 2.0}>
+      <text class="tick" class.minor={tick % 3 != 0} y="0.3em">
+        {dictionary.word(entry).first_bytes(3)}
+      </text>
+    </Pin>
+  }
+}
