@@ -1,5 +1,6 @@
 import ./attack { Attack }
 import ./defend { Defend }
+import ./feed { Feed, Shout }
 import ./openings { Openings }
 import ./scoreboard { Scoreboard }
 import ./session
@@ -17,11 +18,14 @@ view Page() {
       kicked={session.showing?.target}
       progress={session.progress}
       on.point={session.send_captain(value)}
-    ></Stadium>
+    >
+      if session.landed is some(play) { <Shout play={play}/> }
+    </Stadium>
     <div class="dugout">
       if session.current.is_turn_of(:home) { <Attack/> }
       if session.current.is_turn_of(:away) { <Defend/> }
       <Openings/>
+      <Feed/>
     </div>
   </main>
 }
