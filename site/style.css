@@ -28,7 +28,8 @@ html, body { background: light-dark(#f5eedd, #191713); }
 .page { display: grid; grid-template-columns: minmax(0, 1fr); gap: 0.9rem; max-width: 1320px; margin-inline: auto; padding: 0.9rem 1.25rem 2rem; }
 
 .masthead { display: grid; grid-template-columns: 1fr auto 1fr; gap: 1rem; align-items: center; }
-.masthead h1 { font-size: 1.3rem; }
+.masthead h1 { margin: 0; font-size: 1.3rem; }
+.tools { display: flex; justify-content: end; }
 
 .dugout { display: grid; grid-template-columns: 1.25fr 1fr 1fr; gap: 1rem 2.25rem; align-items: start; }
 .dugout > * { min-width: 0; }
@@ -36,8 +37,17 @@ html, body { background: light-dark(#f5eedd, #191713); }
 .controls { display: grid; grid-template-columns: minmax(0, 1fr); gap: 0.65rem; }
 i { font-family: var(--font-heading); font-size: 1.12em; }
 
+@media (max-width: 1000px) {
+  .dugout { grid-template-columns: 1fr 1fr; }
+}
+
 @media (max-width: 760px) {
   :root { --figure-scale: 0.72; }
+  .page { gap: 0.6rem; padding: 0.5rem 0.6rem 2rem; }
+  .masthead { grid-template-columns: 1fr auto; gap: 0.3rem; }
+  .masthead h1 { font-size: 1.05rem; }
+  .masthead > [role="group"] { grid-area: 2 / 1 / 3 / 3; }
+  .dugout { grid-template-columns: 1fr; }
 }
 
 @media (prefers-reduced-motion: reduce) {

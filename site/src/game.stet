@@ -3,7 +3,8 @@ import random { Rng }
 import ./defense { Defense }
 import ./dictionary { Entry }
 import ./field
-import ./referee { Fixture }
+import ./fixture { Fixture }
+import ./referee
 import ./schedule { Period }
 import ./turn { Play, Team, Turn }
 

@@ -1,10 +1,11 @@
 // Steps that the page tests share.
 import test_tabs { BrowserTab, css, open_tab, wait }
 
-// This match begins on "mingle", with a wind of 560.
-pub fn open_match() -> BrowserTab {
-  tab = open_tab("/")
+// The usual match begins on "mingle", with a wind of 560.
+pub fn open_match(code: Str = "full-pocket-1") -> BrowserTab {
+  tab = open_tab("/?match={code}")
   tab.set_frame_rate(5)
+  tab.click("Accept")
   tab
 }
 

@@ -3,12 +3,10 @@ import random { Rng }
 import ./defense { Role }
 import ./dictionary { Entry }
 import ./letters
-import ./rivals { Rival }
+import ./fixture { Fixture }
 import ./schedule { Format }
 import ./turn { Play, Team, Turn }
 import ./weather
-
-pub data Fixture { format: Format, rival: Rival, seed: u32 }
 
 data Possession { team: Team, ball: Entry, kicker: Role = :front, passes: Size = 0 }
 

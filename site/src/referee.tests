@@ -1,17 +1,17 @@
 import ./helpers { at, sample_turn }
 
-const fixture = Fixture { format: :full, rival: :pocket, seed: 0 }
+const friendly = Fixture { format: :full, rival: :pocket, seed: 0 }
 
 fn after(last: Play, kicks: Size = 1, seed: u32 = 0) -> Turn {
   var rng = random.new(seed)
-  next_turn(fixture, kicks, last, edit rng)
+  next_turn(friendly, kicks, last, edit rng)
 }
 
 fn is_central(turn: Turn) -> Bool { (turn.ball - dictionary.size / 2).abs() < 80 }
 
 test "the player kicks off from the center, toward Z" (seed: u32) {
   var rng = random.new(seed)
-  turn = first_turn(fixture, edit rng)
+  turn = first_turn(friendly, edit rng)
   expect turn.team == :home and turn.goal == :z and is_central(turn)
 }
 

@@ -2,10 +2,15 @@
 import ./aim
 import ./dictionary { Entry }
 import ./game { Game, Move }
-import ./referee { Fixture }
+import ./fixture { Fixture }
+import ./rivals { Rival }
+import ./schedule { Format }
 import ./turn { Play, Team }
 import ./weather
 
+pub var is_playing = false
+
+// This stands idle until a match is started.
 pub var current = Game(Fixture { format: :full, rival: :pocket, seed: 1 })
 
 pub var typed = ""
@@ -23,6 +28,20 @@ pub live plays = if @landed is some(play) { @current.plays + [play] } else { @cu
 pub live captain_post = @post else @current.turn.defense.captain.middle()
 pub live turn = @current.turn.with_captain_at(@captain_post)
 pub live typed_aim = aim.assess(@current.turn, @typed)
+
+pub fn start(fixture: Fixture) {
+  begin_turn(Game(fixture))
+  @is_playing = true
+}
+
+pub fn start_new(format: Format, rival: Rival) {
+  start(Fixture { format, rival, seed: u32(Random.below(1_000_000)) })
+}
+
+pub fn leave() {
+  make.stop()
+  @is_playing = false
+}
 
 pub fn can_move(team: Team) -> Bool { @current.is_turn_of(team) and @showing is none }
 
@@ -47,7 +66,7 @@ action make(move: Move) {
   skip if running
 
   var next = copy @current
-  next.make(move)
+  next.make(move) catch _ { panic("the page offered a move that the rules refuse") }
   play = next.plays.last() else return
   @showing = play
   if play.target is not none {

@@ -86,3 +86,22 @@ test "pressing Enter again while the ball is in the air doesn't kick twice" {
   settle()
   expect ball_word(tab) == "prolong" and text_of(tab, ".clock") == "6′"
 }
+
+test "leaving asks first" {
+  tab = open_match()
+  tab.click("Leave the match")
+  tab.click("Play on")
+  expect ball_word(tab) == "mingle"
+}
+
+test "a kick that's abandoned in the air doesn't come down in the next match" {
+  tab = open_match()
+  tab.type("Your word", "pencil")
+  tab.press("enter")
+  tab.click("Leave the match")
+  tab.click("Abandon")
+  tab.click("Full match")
+  settle()
+  expect text_of(tab, ".clock") == "3′" and tab.value("Your word") == ""
+  expect not tab.is_disabled("Give up the ball")
+}

@@ -1,0 +1,103 @@
+// The first screen, which explains the game and starts a match.
+import router
+import ./aim
+import ./dictionary
+import ./fixture { Fixture }
+import ./game { Game }
+import ./rivals { Rival }
+import ./schedule { Format }
+import ./session
+import ./stadium { Stadium }
+
+// The steps below describe this turn, in which "mingle" is kicked to "pencil".
+const example = Game(Fixture { format: :full, rival: :pocket, seed: 1 }).turn
+
+var rival = Rival.pocket
+
+table describe(rival: Rival) -> Str {
+  :pocket     => "Few words, and wide gaps."
+  :concise    => "Quicker and tighter."
+  :unabridged => "They know every word."
+}
+
+pub view Menu() {
+  <header class="entry">
+    <h1>"The Dictionary Goalkeeper"</h1>
+    <p>
+      <i>"noun."</i>
+      " Soccer on a field of {dictionary.size.with_commas()} words, with one goal at A and the other at Z."
+    </p>
+  </header>
+  <Stadium
+    turn={example}
+    aim={aim.assess(example, "pencil")}
+    kicked={none}
+    progress={0.0}
+    on.point={}
+  ></Stadium>
+  <div class="lobby">
+    <Steps/>
+    <div class="choices">
+      <Challenge/>
+      <Rivals/>
+      <div class="row">
+        for format in Format.all {
+          <button class.primary={format == :full} on.click={session.start_new(format, @rival)}>
+            {format.title}
+          </button>
+        }
+      </div>
+    </div>
+  </div>
+}
+
+view Steps() {
+  <ol>
+    <li>
+      <b>"Kick by typing."</b>
+      " Your word must be in range, and share three letters with the ball’s: "
+      <i>"mingle"</i> " to " <i>"pencil"</i> "."
+    </li>
+    <li>
+      <b>"Mind the wind."</b> " It carries the ball exactly as far as it says: 560 entries on, to "
+      <i>"prolong"</i> "."
+    </li>
+    <li>
+      <b>"Land between the defenders,"</b>
+      " or blow it over the line. With a gale and the right word, even your keeper can score."
+    </li>
+  </ol>
+}
+
+view Rivals() {
+  <div class="rivals" role="radiogroup" aria-label="Opponents">
+    for choice in Rival.all {
+      <label class="rival" class.chosen={choice == @rival}>
+        <input
+          class="sr-only"
+          type="radio"
+          name="rival"
+          aria-label={choice.title}
+          checked={choice == @rival}
+          on.change={@rival = choice}
+        />
+        <b>{choice.title}</b>
+        <small>{describe(choice)}</small>
+      </label>
+    }
+  </div>
+}
+
+view Challenge() {
+  fn accept(offered: Fixture) {
+    router.replace("?")
+    session.start(offered)
+  }
+
+  if fixture.from_code(router.query("match") else "") is some(offered) {
+    <p class="challenge">
+      "You’ve been challenged: {offered.format.title.lower_ascii()} against {offered.rival.title}."
+      <button class="primary" autofocus on.click={accept(offered)}>"Accept"</button>
+    </p>
+  }
+}
