@@ -2,6 +2,7 @@
 import icons { Icon }
 import widgets/dialog
 import ./attack { Attack }
+import ./breaks { Curtain, FullTime, Interval }
 import ./defend { Defend }
 import ./feed { Feed, Shout }
 import ./openings { Openings }
@@ -32,11 +33,17 @@ pub view MatchScreen() {
     on.point={session.send_captain(value)}
   >
     if session.landed is some(play) { <Shout play={play}/> }
+    if session.is_stopped { <Curtain/> }
   </Stadium>
   <div class="dugout">
-    if session.current.is_turn_of(:home) { <Attack/> }
-    if session.current.is_turn_of(:away) { <Defend/> }
-    <Openings/>
+    if session.current.period() == :over {
+      <FullTime/>
+    } else if session.is_stopped {
+      <Interval/>
+    } else {
+      if session.turn.team == :home { <Attack/> } else { <Defend/> }
+      <Openings/>
+    }
     <Feed/>
   </div>
 }
@@ -44,6 +51,7 @@ pub view MatchScreen() {
 action ask_to_leave() {
   skip if running
 
+  if session.current.period() == :over { return session.leave() }
   if await dialog.confirm(
     "Abandon this match?",
     accept: "Abandon",

@@ -9,6 +9,14 @@ pub fn open_match(code: Str = "full-pocket-1") -> BrowserTab {
   tab
 }
 
+// Gives up the ball, or leaves the captain where he is.
+pub fn stand_still(tab: BrowserTab, kicks: Int) {
+  for _ in 0..kicks {
+    tab.click(if tab.is_visible("Give up the ball") { "Give up the ball" } else { "Let them kick" })
+    settle()
+  }
+}
+
 // Waits for the longest flight, and for what's shown after it.
 pub fn settle() { wait(7s) }
 

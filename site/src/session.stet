@@ -13,6 +13,9 @@ pub var is_playing = false
 // This stands idle until a match is started.
 pub var current = Game(Fixture { format: :full, rival: :pocket, seed: 1 })
 
+// Play waits for the player before the second half, and before stoppage time.
+var is_at_interval = false
+
 pub var typed = ""
 pub var has_tried = false
 
@@ -23,6 +26,7 @@ var post: Entry? = none
 pub var showing: Play? = none
 pub var progress = 0.0
 
+pub live is_stopped = @is_at_interval or @current.period() == :over
 pub live landed = if @progress == 1.0 { @showing } else { none }
 pub live plays = if @landed is some(play) { @current.plays + [play] } else { @current.plays }
 pub live captain_post = @post else @current.turn.defense.captain.middle()
@@ -32,6 +36,7 @@ pub live typed_aim = aim.assess(@current.turn, @typed)
 pub fn start(fixture: Fixture) {
   begin_turn(Game(fixture))
   @is_playing = true
+  @is_at_interval = false
 }
 
 pub fn start_new(format: Format, rival: Rival) {
@@ -43,7 +48,11 @@ pub fn leave() {
   @is_playing = false
 }
 
-pub fn can_move(team: Team) -> Bool { @current.is_turn_of(team) and @showing is none }
+pub fn can_move(team: Team) -> Bool {
+  @current.is_turn_of(team) and @showing is none and not @is_stopped
+}
+
+pub fn play_on() { @is_at_interval = false }
 
 pub fn set_typed(text: Str) {
   @typed = text
@@ -75,6 +84,7 @@ action make(move: Move) {
 
   @progress = 1.0
   await sleep(if play.outcome() is :passed(_) { 400ms } else { 1.6s })
+  @is_at_interval = next.period() != @current.period()
   begin_turn(next)
 }
 

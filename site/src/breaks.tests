@@ -1,0 +1,57 @@
+import test_tabs { css }
+import ./playing { ball_word, kick, open_match, stand_still, text_of }
+
+with test_tabs
+
+test "a full match stops at half time and before the gale, and then ends" {
+  set_time_limit(120s)
+  tab = open_match()
+  kick(tab, "pencil")
+  stand_still(tab, 14)
+  expect text_of(tab, ".curtain strong") == "Half time" and tab.count(css("input")) == 0
+  tab.press("enter")
+  expect tab.is_visible("Their ball · Murray to kick toward Z") and text_of(tab, ".clock") == "48′"
+
+  stand_still(tab, 15)
+  expect text_of(tab, ".curtain strong") == "Stoppage time"
+  tab.click("Continue")
+  expect tab.is_visible("Their ball · Webster to kick toward Z")
+  stand_still(tab, 1)
+  expect tab.is_visible("Your ball · Austen to kick toward A")
+    and text_of(tab, ".wind-sign").starts_with("Gale")
+
+  stand_still(tab, 1)
+  conceded = tab.texts(css(".sentence")).count(sentence => sentence.contains(" scores"))
+  expect conceded > 0 and text_of(tab, ".score") == "0 – {conceded}"
+  expect text_of(tab, ".curtain strong") == "You lose" and text_of(tab, ".clock") == "Full time"
+  expect tab.texts(css("dd"))[0] == "1"
+  expect text_of(tab, ".longest") == "Longest kick, 1,679 entries: mingle → pencil +560 → prolong"
+
+  tab.click("Play again")
+  expect text_of(tab, ".score") == "0 – 0" and tab.count(css(".curtain")) == 0
+}
+
+test "with a gale and the right word, the goalkeeper scores" {
+  tab = open_match("shootout-pocket-3")
+  expect ball_word(tab) == "bandage" and text_of(tab, ".lane.scoring i") == "date – deadly"
+  kick(tab, "daughter")
+  expect text_of(tab, ".score") == "1 – 0"
+  expect text_of(tab, ".sentence") == "Austen scores from the other end of the dictionary!"
+}
+
+test "a friend who follows the link faces the same gales, however they play" {
+  tab = open_match("shootout-pocket-3")
+  kick(tab, "daughter")
+  stand_still(tab, 7)
+  last_gale = (ball_word(tab), text_of(tab, ".wind-sign"))
+  stand_still(tab, 2)
+  expect text_of(tab, "dd") == "1"
+  tab.click("Challenge a friend")
+  expect tab.copied() is some(link)
+    and link.starts_with("http")
+    and link.ends_with("/?match=shootout-pocket-3")
+
+  friend = open_match("shootout-pocket-3")
+  stand_still(friend, 8)
+  expect (ball_word(friend), text_of(friend, ".wind-sign")) == last_gale
+}

@@ -1,0 +1,37 @@
+// What's said about a match once it's over.
+import ./game
+import ./turn { Play }
+
+pub table Result | headline: Str {
+  won            | "You win!"
+  drawn          | "It’s a draw"
+  lost           | "You lose"
+}
+
+pub data Report {
+  result: Result,
+  passes: Int,
+  interceptions: Int,
+  keepers_goals: Int,
+  longest: Play?,
+}
+
+// The figures are the player's own.
+pub fn of(plays: [Play]) -> Report {
+  lead = game.goals(plays, :home) - game.goals(plays, :away)
+  own = plays.filter(play => play.turn.team == :home)
+  Report {
+    result: if lead > 0 { :won } else if lead < 0 { :lost } else { :drawn },
+    passes: own.count(play => play.outcome() is :passed(_)),
+    interceptions: plays.count(play => play.turn.team == :away and play.outcome() is :caught(_, _)),
+    keepers_goals: own.count(play => play.turn.kicker == :keeper and play.outcome() == :goal),
+    longest: own.filter(play => play.outcome() is :passed(_) | :goal).max_by(gain),
+  }
+}
+
+// How far forward the word and the wind took the ball together.
+pub fn gain(play: Play) -> Int {
+  target = play.target else return 0
+  kicked = (target - play.turn.ball) * play.turn.goal.step
+  if kicked > 0 { kicked + play.turn.wind } else { kicked - play.turn.wind }
+}

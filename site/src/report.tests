@@ -1,0 +1,32 @@
+import ./helpers { at, sample_turn }
+import ./turn { Turn }
+
+test "a report counts only what the player did" {
+  pass = sample_turn().kick(at("noble"))
+  keepers_goal =
+    Turn { ..sample_turn(), ball: at("balance"), kicker: :keeper, wind: 11_000 }.kick(at("clean"))
+  theirs = Turn { ..sample_turn(), team: :away }
+  their_goal = Turn { ..keepers_goal.turn, team: :away, wind: 12_000 }.kick(at("clean"))
+  plays = [
+    pass,
+    sample_turn().kick(at("money")),
+    theirs.kick(at("noble")),
+    theirs.kick(at("money")),
+    pass,
+    keepers_goal,
+    their_goal,
+  ]
+  expect of(plays) == Report {
+    result: :drawn,
+    passes: 2,
+    interceptions: 1,
+    keepers_goals: 1,
+    longest: keepers_goal,
+  }
+
+  expect of([keepers_goal]).result == :won and of([their_goal]).result == :lost
+  expect of([]).longest is none
+}
+
+expect gain(sample_turn().kick(at("noble"))) == at("noble") + 300 - at("melon")
+expect gain(sample_turn().kick(at("lemon"))) == at("lemon") - 300 - at("melon")
