@@ -3,6 +3,7 @@
 import ./dictionary { Entry }
 import ./field { Landing }
 import ./turn { Turn }
+import ./weather
 
 // An entry is a slot one unit wide, so the goal lines are at 0 and at the dictionary's size.
 pub data Camera { left: F64, width: F64 }
@@ -33,6 +34,7 @@ pub fn Camera.x_of_landing(self, landing: Landing) -> F64 {
 
 // Shows the ball and all that a forward kick can reach, and the landing of `target` too.
 pub fn following(turn: Turn, target: Entry?) -> Camera {
+  if weather.is_gale(turn.wind) { return covering(0.0, length) }
   var places = [turn.ball, turn.ball + turn.goal.step * (field.range + turn.wind)].map(n => F64(n))
   if target is some(entry) and (entry - turn.ball) * turn.goal.step < 0 {
     places.push(F64(entry - turn.goal.step * turn.wind))

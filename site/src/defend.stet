@@ -9,44 +9,60 @@ import ./tiles { Tiles }
 const stride = 50
 
 pub view Defend() {
-  live lens = camera.following(session.turn, none)
-  live is_waiting = not session.can_move(:away)
-  live captain = squad.name(:home, :captain)
-  live guarded = session.turn.defense.captain.label()
-
-  fn step(entries: Int) {
-    session.send_captain(
-      (session.captain_post + entries).clamp(@lens.entry_at(0.0), @lens.entry_at(100.0))
-    )
-  }
+  live kicker = squad.name(:away, session.turn.kicker)
+  live is_closing_gale = session.current.period() == :gale
+  live is_ready = session.can_move(:away)
 
   <section class="controls" aria-label="Their kick">
-    <h2>
-      "Their ball · {squad.name(:away, session.turn.kicker)} to kick toward {session.turn.goal.letter}"
-    </h2>
+    <h2>"Their ball · {@kicker} to kick toward {session.turn.goal.letter}"</h2>
     <Tiles word={dictionary.word(session.turn.ball)}/>
-    <p>"They’ve chosen their word. Move {@captain} to where you think it will land."</p>
-    <label>
-      <span>"{@captain} guards " <i>{@guarded}</i></span>
-      <input
-        type="range"
-        aria-label="Captain’s position"
-        aria-valuetext={@guarded}
-        autofocus={not @is_waiting}
-        disabled={@is_waiting}
-        min={@lens.entry_at(0.0)}
-        max={@lens.entry_at(100.0)}
-        value={session.captain_post}
-        on.input={session.send_captain(value)}
-        on.keydown.left.prevent={step(-stride)}
-        on.keydown.right.prevent={step(stride)}
-        on.keydown.enter={session.defend()}
-      />
-    </label>
+    if @is_closing_gale {
+      <p>"Nobody can stop this one. You can only hope that {@kicker} hasn’t found the word."</p>
+    } else {
+      <CaptainSlider/>
+    }
     <div class="row">
-      <button class="primary" disabled={@is_waiting} on.click={session.defend()}>
+      <button
+        class="primary"
+        autofocus={@is_closing_gale and @is_ready}
+        disabled={not @is_ready}
+        on.click={session.defend()}
+      >
         "Let them kick"
       </button>
     </div>
   </section>
+}
+
+view CaptainSlider() {
+  live lens = camera.following(session.turn, none)
+  live leftmost = @lens.entry_at(0.0)
+  live rightmost = @lens.entry_at(100.0)
+  live captain = squad.name(:home, :captain)
+  live guarded = session.turn.defense.captain.label()
+
+  fn step(entries: Int) {
+    session.send_captain((session.captain_post + entries).clamp(@leftmost, @rightmost))
+  }
+
+  <p>
+    "They’ve seen your defenders and chosen a word. Guess where it will land, and drag {@captain} there."
+  </p>
+  <label>
+    <span>"{@captain} guards " <i>{@guarded}</i></span>
+    <input
+      type="range"
+      aria-label="Captain’s position"
+      aria-valuetext={@guarded}
+      autofocus={session.can_steer()}
+      disabled={not session.can_steer()}
+      min={@leftmost}
+      max={@rightmost}
+      value={session.captain_post}
+      on.input={session.send_captain(value)}
+      on.keydown.left.prevent={step(-stride)}
+      on.keydown.right.prevent={step(stride)}
+      on.keydown.enter={session.defend()}
+    />
+  </label>
 }

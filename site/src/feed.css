@@ -8,6 +8,7 @@ li.scored .sentence { color: var(--golden); font-weight: 700; }
 
 .shout {
   position: absolute;
+  z-index: 1;
   top: 24%;
   left: 50%;
   display: grid;

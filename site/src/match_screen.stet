@@ -30,6 +30,7 @@ pub view MatchScreen() {
     aim={session.typed_aim}
     kicked={session.showing?.target}
     progress={session.progress}
+    is_steerable={session.can_steer()}
     on.point={session.send_captain(value)}
   >
     if session.landed is some(play) { <Shout play={play}/> }

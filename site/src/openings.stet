@@ -5,7 +5,10 @@ import ./turn { Turn }
 
 pub view Openings() {
   live turn = session.current.turn
-  live openings = lanes.openings(@turn)
+
+  // Play doesn't go on after one of the closing gales, so only a goal is worth anything then.
+  live openings =
+    lanes.openings(@turn).filter(opening => opening.is_goal or session.current.period() != :gale)
 
   <section class="controls openings">
     <h2>

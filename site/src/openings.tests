@@ -31,3 +31,12 @@ test "clicking a gap sends the captain into it" {
   expect text_of(tab, ".lane.chosen i") == "heartfelt – hyena"
   expect tab.texts(css(".caption .words"))[2] == "herring – hound"
 }
+
+test "in a closing gale only the way to goal is listed, and there's no captain to move" {
+  tab = open_match("shootout-pocket-3")
+  expect text_of(tab, ".lane small") == "17 words to score"
+  tab.click("Give up the ball")
+  settle()
+  expect text_of(tab, ".lane i") == "Your goal" and tab.count(css("input")) == 0
+  expect tab.is_focused("Let them kick")
+}

@@ -3,7 +3,8 @@ import ./camera { Camera, length }
 import ./dictionary { Entry }
 import ./figures { Pin }
 
-const whole = Camera { left: 0.0, width: length }
+// There's room at each end for a goal.
+const whole = Camera { left: -0.035 * length, width: 1.07 * length }
 
 // A tab with fewer words than this has no room for its letter.
 const smallest_labeled = 100
@@ -14,7 +15,7 @@ pub view Overview(camera: Camera, ball: Entry) {
     for i, chapter in dictionary.chapters key i {
       <svg
         x="{whole.x(F64(chapter.first))}%"
-        width="{whole.x(F64(chapter.size))}%"
+        width="{F64(chapter.size) * 100.0 / whole.width}%"
         overflow="visible"
       >
         <rect class="tab" class.odd={i % 2 == 1} width="100%" height="100%"/>
@@ -29,8 +30,10 @@ pub view Overview(camera: Camera, ball: Entry) {
       class="in-view"
       width="100%"
       height="100%"
-      style.transform="translateX({whole.x(camera.left)}%) scaleX({camera.width / length})"
+      style.transform="translateX({whole.x(camera.left)}%) scaleX({camera.width / whole.width})"
     />
+    <text class="end" x="1.7%" y="19">"A"</text>
+    <text class="end" x="98.3%" y="19">"Z"</text>
     <Pin x={whole.x_of(ball)} y={88.0}><circle r="5"/></Pin>
   </svg>
 }

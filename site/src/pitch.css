@@ -5,6 +5,7 @@
   height: clamp(230px, 100dvh - 450px, 420px);
   overflow: visible;
   background: var(--grass);
+  transition: background 1s;
 }
 
 .guarded { transition: transform var(--pan), fill var(--pan); }
@@ -16,4 +17,5 @@
 .caption { fill: white; text-anchor: middle; paint-order: stroke; stroke: #10301bb0; stroke-width: 3; stroke-linejoin: round; }
 .name { font: 700 11px var(--font-sans); letter-spacing: 0.06em; text-transform: uppercase; }
 .words { font: italic 15px var(--font-heading); }
+.wide { background: #235a48; }
 .wide .caption { display: none; }

@@ -30,7 +30,7 @@ pub view Ruler(camera: Camera, turn: Turn, typed_place: Entry?) {
       }
     </g>
   </Stretched>
-  if not camera.is_wide() { <Ticks camera={camera}/> }
+  <Ticks camera={camera}/>
   if typed_place is some(place) {
     <Pin class="pointer" x={camera.x_of(place).clamp(1.0, 99.0)} y={F64(top)} is_instant={true}>
       <path d="M0 5 L-8 -9 H8 Z"/>
@@ -46,6 +46,7 @@ fn ribbon(turn: Turn, lane: Lane) -> Text {
 
 view Ticks(camera: Camera) {
   for tick in 0..=dictionary.size / entries_a_tick {
+    if camera.is_wide() and tick % 5 != 0 { continue }
     entry = tick * entries_a_tick
     <Pin x={camera.x_of(entry)} y={F64(top + 100) / 2.0}>
       <text class="tick" class.minor={tick % 3 != 0} y="0.3em">

@@ -52,6 +52,9 @@ pub fn can_move(team: Team) -> Bool {
   @current.is_turn_of(team) and @showing is none and not @is_stopped
 }
 
+// No defender can stop one of the closing gales.
+pub fn can_steer() -> Bool { can_move(:away) and @current.period() != :gale }
+
 pub fn play_on() { @is_at_interval = false }
 
 pub fn set_typed(text: Str) {
@@ -60,7 +63,7 @@ pub fn set_typed(text: Str) {
 }
 
 pub fn send_captain(entry: Entry) {
-  if can_move(:away) { @post = entry }
+  if can_steer() { @post = entry }
 }
 
 pub fn kick() {

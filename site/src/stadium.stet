@@ -14,6 +14,7 @@ pub view Stadium(
   aim: Aim,
   kicked: Entry?,
   progress: F64,
+  is_steerable: Bool = false,
   on.point: Entry,
   children: view(),
 ) {
@@ -27,7 +28,7 @@ pub view Stadium(
 
   <div
     class="stadium"
-    class.steerable={turn.team == :away and kicked is none}
+    class.steerable={is_steerable}
     on.pointerdown={
       @is_pressed = true
       point(event)

@@ -6,6 +6,7 @@
 
 .wind-sign {
   position: absolute;
+  z-index: 1;
   top: 38px;
   left: 50%;
   display: flex;
@@ -27,8 +28,7 @@
 .sock { transform-origin: -16px -4px; animation: flutter 0.6s ease-in-out infinite alternate; }
 .gale .sock { animation-duration: 0.12s; }
 
-.gusts { position: absolute; inset: 0; width: 100%; height: 100%; pointer-events: none; transition: background 1s; }
-.gusts.gale { background: #1b144a50; }
+.gusts { position: absolute; inset: 0; width: 100%; height: 100%; pointer-events: none; }
 .gust { transform: translateX(-10%); animation: cross linear infinite; }
 .toward-a .gust { animation-name: cross-back; }
 .gust path { fill: none; stroke: #ffffff55; stroke-width: 2; stroke-linecap: round; }
