@@ -46,6 +46,20 @@ fn field_ahead(turn: Turn) -> Stretch? {
 // A lane that's worth aiming for. `stretch` runs between two guide words, and has `words` kicks.
 pub data Opening { stretch: Stretch, is_goal: Bool, words: Size }
 
+// The guide words. One that could be played is cut short, to leave something to work out.
+pub fn Opening.label(self, ball: Entry) -> Text {
+  "{guide(ball, @stretch.first)} – {guide(ball, @stretch.last)}"
+}
+
+fn guide(ball: Entry, entry: Entry) -> Text {
+  word = dictionary.word(entry)
+  if field.find_foul(ball, entry) is none {
+    "{word.first_bytes((2 * word.size + 1) / 3)}…"
+  } else {
+    word
+  }
+}
+
 // Where the opening's kicks come down. It's none for those that cross the line.
 pub fn Opening.landings(self, turn: Turn) -> Stretch? {
   shift = turn.goal.step * turn.wind

@@ -31,7 +31,7 @@ view OwnLane(opening: Opening) {
   live is_aimed_at = session.typed_aim.place() is some(place) and opening.stretch.has(place)
 
   <li class="lane" class.scoring={opening.is_goal} class.chosen={@is_aimed_at}>
-    <i>{opening.stretch.label()}</i>
+    <i>{opening.label(session.turn.ball)}</i>
     <small>
       "{opening.words.with_noun("word", "words")}{if opening.is_goal { " to score" } else { "" }}"
     </small>
