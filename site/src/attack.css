@@ -11,3 +11,4 @@ form button { height: 3rem; padding-inline: 1.5rem; font-size: 1.1rem; }
 .good-advice { color: var(--good); font-weight: 600; }
 .goal-advice { color: var(--golden); font-weight: 700; }
 .bad-advice { color: var(--bad); }
+.clue { font: 700 1.2rem var(--font-heading); letter-spacing: 0.2em; }

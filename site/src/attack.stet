@@ -1,6 +1,7 @@
 // The controls for the player's own kick.
 import ./advice
 import ./aim
+import ./coach
 import ./dictionary
 import ./field
 import ./letters
@@ -44,9 +45,31 @@ pub view Attack() {
     </form>
     <p id="advice" class="advice {@said.tone.name}-advice" role="status">{@said.text}</p>
     <div class="row">
+      <Coach/>
       <button class="small" disabled={@is_waiting} on.click={session.give_up()}>
         "Give up the ball"
       </button>
     </div>
   </section>
+}
+
+view Coach() {
+  live suggestion = coach.suggest(session.turn)
+
+  fn ask() {
+    session.ask_coach()
+    Window.focus("word")
+  }
+
+  if session.is_coached and @suggestion is some(target) {
+    <p role="status">"Coach: try " <b class="clue">{coach.clue(dictionary.word(target))}</b></p>
+  } else {
+    <button
+      class="small"
+      disabled={not session.can_move(:home) or session.coach_calls_left == 0 or @suggestion is none}
+      on.click={ask()}
+    >
+      "Ask the coach ({session.coach_calls_left} left)"
+    </button>
+  }
 }

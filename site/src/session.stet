@@ -1,5 +1,6 @@
 // The match that's being played, and what the player is doing in it.
 import ./aim
+import ./coach
 import ./dictionary { Entry }
 import ./game { Game, Move }
 import ./fixture { Fixture }
@@ -19,6 +20,9 @@ var is_at_interval = false
 pub var typed = ""
 pub var has_tried = false
 
+// The kicks on which the coach was asked, each given by how many came before it.
+var coached: List<Int> = []
+
 // Where the player has sent the captain during this turn of the rivals'.
 var post: Entry? = none
 
@@ -31,11 +35,14 @@ pub live landed = if @progress == 1.0 { @showing } else { none }
 pub live plays = if @landed is some(play) { @current.plays + [play] } else { @current.plays }
 pub live captain_post = @post else @current.turn.defense.captain.middle()
 pub live turn = @current.turn.with_captain_at(@captain_post)
+pub live is_coached = @coached.has(@current.plays.size)
+pub live coach_calls_left = coach.calls_a_match - @coached.size
 pub live typed_aim = aim.assess(@current.turn, @typed)
 
 pub fn start(fixture: Fixture) {
   begin_turn(Game(fixture))
   @is_playing = true
+  @coached = []
   @is_at_interval = false
 }
 
@@ -64,6 +71,12 @@ pub fn set_typed(text: Str) {
 
 pub fn send_captain(entry: Entry) {
   if can_steer() { @post = entry }
+}
+
+pub fn ask_coach() {
+  if can_move(:home) and @coach_calls_left > 0 and not @is_coached {
+    @coached.push(@current.plays.size)
+  }
 }
 
 pub fn kick() {
