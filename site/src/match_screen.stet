@@ -8,6 +8,7 @@ import ./feed { Feed, Shout }
 import ./openings { Openings }
 import ./scoreboard { Scoreboard }
 import ./session
+import ./shot_clock { ShotClock }
 import ./stadium { Stadium }
 
 pub view MatchScreen() {
@@ -33,6 +34,9 @@ pub view MatchScreen() {
     is_steerable={session.can_steer()}
     on.point={session.send_captain(value)}
   >
+    if session.can_move(:home) and session.current.fixture.rival.seconds is some(seconds) {
+      <ShotClock seconds={seconds} is_paused={ask_to_leave.running}/>
+    }
     if session.landed is some(play) { <Shout play={play}/> }
     if session.is_stopped { <Curtain/> }
   </Stadium>

@@ -83,6 +83,13 @@ view Rivals() {
         />
         <b>{choice.title}</b>
         <small>{describe(choice)}</small>
+        <small>
+          if choice.seconds is some(seconds) {
+            "{seconds} seconds a kick."
+          } else {
+            "Take your time."
+          }
+        </small>
       </label>
     }
   </div>
