@@ -1,4 +1,5 @@
 // A whole match. The same fixture and the same moves always give the same match.
+import json { Json }
 import random { Rng }
 import ./defense { Defense }
 import ./dictionary { Entry }
@@ -29,11 +30,17 @@ pub fn Game.new(fixture: Fixture) -> Game {
 
 pub fn Game.period(self) -> Period { @fixture.format.period(@plays.size) }
 
+// Whether the latest kick ended a period.
+pub fn Game.is_at_break(self) -> Bool {
+  not @plays.is_empty() and @period() != @fixture.format.period(@plays.size - 1)
+}
+
 pub fn Game.is_turn_of(self, team: Team) -> Bool { @period() != :over and @turn.team == team }
 
 pub fn goals(plays: [Play], team: Team) -> Int { plays.count(play => play.scorer() == team) }
 
 pub type Move = kick(Entry) | give_up | defend(post: Entry)
+pub Move is Json
 
 pub fn Game.make(edit self, move: Move) {
   match move {

@@ -27,6 +27,7 @@ li::marker { color: var(--primary-text); font: 700 1.25rem var(--font-heading); 
 .rival:nth-child(2) { border-left-width: 14px; }
 .rival:nth-child(3) { border-left-width: 22px; }
 .rival b { font: 700 1.1rem var(--font-heading); }
+.record { color: var(--primary-text); font-weight: 700; }
 .rival.chosen { outline: 2px solid var(--primary); }
 .rival:has(:focus-visible) { outline-width: 4px; }
 

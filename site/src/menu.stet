@@ -5,6 +5,7 @@ import ./dictionary
 import ./fixture { Fixture }
 import ./game { Game }
 import ./rivals { Rival }
+import ./saved
 import ./schedule { Format }
 import ./session
 import ./stadium { Stadium }
@@ -90,6 +91,9 @@ view Rivals() {
             "Take your time."
           }
         </small>
+        if saved.record_against(choice) is some(record) {
+          <small class="record">"Won {record.won}, drew {record.drawn}, lost {record.lost}"</small>
+        }
       </label>
     }
   </div>

@@ -1,10 +1,13 @@
 // The match that's being played, and what the player is doing in it.
+import router
 import ./aim
 import ./coach
 import ./dictionary { Entry }
 import ./game { Game, Move }
 import ./fixture { Fixture }
+import ./report
 import ./rivals { Rival }
+import ./saved
 import ./schedule { Format }
 import ./turn { Play, Team }
 import ./weather
@@ -14,8 +17,10 @@ pub var is_playing = false
 // This stands idle until a match is started.
 pub var current = Game(Fixture { format: :full, rival: :pocket, seed: 1 })
 
-// Play waits for the player before the second half, and before stoppage time.
-var is_at_interval = false
+var moves: List<Move> = []
+
+// Play stops at the end of each period.
+pub var is_stopped = false
 
 pub var typed = ""
 pub var has_tried = false
@@ -30,7 +35,6 @@ var post: Entry? = none
 pub var showing: Play? = none
 pub var progress = 0.0
 
-pub live is_stopped = @is_at_interval or @current.period() == :over
 pub live landed = if @progress == 1.0 { @showing } else { none }
 pub live plays = if @landed is some(play) { @current.plays + [play] } else { @current.plays }
 pub live captain_post = @post else @current.turn.defense.captain.middle()
@@ -43,7 +47,8 @@ pub fn start(fixture: Fixture) {
   begin_turn(Game(fixture))
   @is_playing = true
   @coached = []
-  @is_at_interval = false
+  @moves = []
+  save()
 }
 
 pub fn start_new(format: Format, rival: Rival) {
@@ -53,6 +58,21 @@ pub fn start_new(format: Format, rival: Rival) {
 pub fn leave() {
   make.stop()
   @is_playing = false
+  saved.keep(saved.Match {})
+}
+
+fn save() {
+  saved.keep(saved.Match { code: @current.fixture.code(), moves: @moves, coached: @coached })
+}
+
+// Picks the match up again after a reload, unless the address is a challenge to another.
+task resume {
+  if router.query("match") is not none { return }
+  last = copy saved.last_match
+  begin_turn(last.replay() else return)
+  @moves = last.moves
+  @coached = last.coached
+  @is_playing = true
 }
 
 pub fn can_move(team: Team) -> Bool {
@@ -62,7 +82,7 @@ pub fn can_move(team: Team) -> Bool {
 // No defender can stop one of the closing gales.
 pub fn can_steer() -> Bool { can_move(:away) and @current.period() != :gale }
 
-pub fn play_on() { @is_at_interval = false }
+pub fn play_on() { @is_stopped = false }
 
 pub fn set_typed(text: Str) {
   @typed = text
@@ -76,6 +96,7 @@ pub fn send_captain(entry: Entry) {
 pub fn ask_coach() {
   if can_move(:home) and @coach_calls_left > 0 and not @is_coached {
     @coached.push(@current.plays.size)
+    save()
   }
 }
 
@@ -92,6 +113,14 @@ action make(move: Move) {
 
   var next = copy @current
   next.make(move) catch _ { panic("the page offered a move that the rules refuse") }
+
+  // The move is saved before it's shown, so that a reload can't take it back.
+  @moves.push(move)
+  save()
+  if next.period() == :over {
+    saved.add_result(next.fixture.rival, report.of(next.plays).result)
+  }
+
   play = next.plays.last() else return
   @showing = play
   if play.target is not none {
@@ -100,7 +129,6 @@ action make(move: Move) {
 
   @progress = 1.0
   await sleep(if play.outcome() is :passed(_) { 400ms } else { 1.6s })
-  @is_at_interval = next.period() != @current.period()
   begin_turn(next)
 }
 
@@ -116,6 +144,7 @@ fn fly(time: Duration) {
 }
 
 fn begin_turn(take next: Game) {
+  @is_stopped = next.is_at_break()
   @current = next
   @showing = none
   @progress = 0.0
