@@ -13,7 +13,9 @@ pub data Advice { text: Text, tone: Tone = :plain }
 // An unfinished word only counts as a mistake once the player has tried to kick it.
 pub fn on_aim(turn: Turn, aim: Aim, has_tried: Bool) -> Advice {
   match aim {
-    :blank => Advice { text: "Type a word with three of these letters." }
+    :blank => Advice {
+      text: "Type a word with three of these letters, within {field.range.with_commas()} entries.",
+    }
     :unfinished(_) if not has_tried => Advice { text: "Keep typing…" }
     :unfinished(_) | :unknown(_) => Advice {
       text: "That isn’t in this dictionary. Try a plain form, without -s or -ed.",

@@ -5,6 +5,7 @@ import ./attack { Attack }
 import ./breaks { Curtain, FullTime, Interval }
 import ./defend { Defend }
 import ./feed { Feed, Shout }
+import ./laws { Laws }
 import ./openings { Openings }
 import ./scoreboard { Scoreboard }
 import ./session
@@ -12,18 +13,16 @@ import ./shot_clock { ShotClock }
 import ./stadium { Stadium }
 
 pub view MatchScreen() {
+  var is_reading_laws = false
+
   <header class="masthead">
     <h1>"The Dictionary Goalkeeper"</h1>
     <Scoreboard/>
     <div class="tools">
-      <button
-        class="ghost icon"
-        aria-label="Leave the match"
-        title="Leave the match"
-        on.click={ask_to_leave()}
-      >
-        <Icon name={icons.log_out}/>
-      </button>
+      <Tool label="Laws of the game" on.click={@is_reading_laws = true}>
+        <Icon name={icons.book_open}/>
+      </Tool>
+      <Tool label="Leave the match" on.click={ask_to_leave()}><Icon name={icons.log_out}/></Tool>
     </div>
   </header>
   <Stadium
@@ -35,7 +34,7 @@ pub view MatchScreen() {
     on.point={session.send_captain(value)}
   >
     if session.can_move(:home) and session.current.fixture.rival.seconds is some(seconds) {
-      <ShotClock seconds={seconds} is_paused={ask_to_leave.running}/>
+      <ShotClock seconds={seconds} is_paused={@is_reading_laws or ask_to_leave.running}/>
     }
     if session.landed is some(play) { <Shout play={play}/> }
     if session.is_stopped { <Curtain/> }
@@ -51,6 +50,11 @@ pub view MatchScreen() {
     }
     <Feed/>
   </div>
+  if @is_reading_laws { <Laws on.close={@is_reading_laws = false}/> }
+}
+
+view Tool(label: Str, children: view(), ...button) {
+  <button class="ghost icon" aria-label={label} title={label} ...>children()</button>
 }
 
 action ask_to_leave() {

@@ -30,7 +30,7 @@ test "a pass comes down where the page said it would, and the defenders move" {
 
 test "a mistake costs nothing, and is explained" {
   (word, reason) = each(
-    ("", "Type a word with three of these letters."),
+    ("", "Type a word with three of these letters, within 1,500 entries."),
     ("penc", "That isn’t in this dictionary. Try a plain form, without -s or -ed."),
     ("pencils", "That isn’t in this dictionary. Try a plain form, without -s or -ed."),
     ("mingle", "The ball is already on “mingle”."),
@@ -104,4 +104,13 @@ test "a kick that's abandoned in the air doesn't come down in the next match" {
   settle()
   expect text_of(tab, ".clock") == "3′" and tab.value("Your word") == ""
   expect not tab.is_disabled("Give up the ball")
+}
+
+test "reading the laws leaves a half-typed word as it was" {
+  tab = open_match()
+  tab.type("Your word", "pen")
+  tab.click("Laws of the game")
+  expect tab.has_text(css("dialog"), "up to 1,500 entries from the ball")
+  tab.press("escape")
+  expect tab.count(css("dialog")) == 0 and tab.value("Your word") == "pen"
 }

@@ -33,6 +33,9 @@ test "the clock stops for a dialog, and while the tab is hidden" {
   tab.click("Leave the match")
   wait(1m)
   tab.click("Play on")
+  tab.click("Laws of the game")
+  wait(1m)
+  tab.click("Back to the match")
   tab.hide()
   wait(1m)
   tab.show()
