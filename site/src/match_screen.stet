@@ -10,6 +10,7 @@ import ./openings { Openings }
 import ./scoreboard { Scoreboard }
 import ./session
 import ./shot_clock { ShotClock }
+import ./sound
 import ./stadium { Stadium }
 
 pub view MatchScreen() {
@@ -19,6 +20,9 @@ pub view MatchScreen() {
     <h1>"The Dictionary Goalkeeper"</h1>
     <Scoreboard/>
     <div class="tools">
+      <Tool label="Sound" aria-pressed={sound.is_on} on.click={sound.toggle()}>
+        if sound.is_on { <Icon name={icons.volume_2}/> } else { <Icon name={icons.volume_x}/> }
+      </Tool>
       <Tool label="Laws of the game" on.click={@is_reading_laws = true}>
         <Icon name={icons.book_open}/>
       </Tool>

@@ -114,3 +114,11 @@ test "reading the laws leaves a half-typed word as it was" {
   tab.press("escape")
   expect tab.count(css("dialog")) == 0 and tab.value("Your word") == "pen"
 }
+
+test "the sound stays off once it's turned off" {
+  tab = open_match()
+  expect tab.attribute("Sound", "aria-pressed") == "true"
+  tab.click("Sound")
+  tab.reload()
+  expect tab.attribute("Sound", "aria-pressed") == "false"
+}

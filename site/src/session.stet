@@ -9,6 +9,7 @@ import ./report
 import ./rivals { Rival }
 import ./saved
 import ./schedule { Format }
+import ./sound
 import ./turn { Play, Team }
 import ./weather
 
@@ -128,11 +129,14 @@ action make(move: Move) {
   }
 
   @progress = 1.0
+  sound.landing(play)
   await sleep(if play.outcome() is :passed(_) { 400ms } else { 1.6s })
+  if next.is_at_break() { sound.whistle() }
   begin_turn(next)
 }
 
 fn fly(time: Duration) {
+  sound.kick()
   var last_frame = await Window.next_frame()
   while @progress < 1.0 {
     now = await Window.next_frame()
