@@ -35,6 +35,8 @@ html, body { background: light-dark(#f5eedd, #191713); }
 .dugout > * { min-width: 0; }
 .dugout h2 { color: var(--muted-foreground); font: 700 0.78rem var(--font-sans); letter-spacing: 0.07em; text-transform: uppercase; }
 .controls { display: grid; grid-template-columns: minmax(0, 1fr); gap: 0.65rem; }
+.controls > * { margin-block: 0; }
+button:not(.primary, .ghost, .plain, .danger) { border: 1px solid var(--border); background: var(--card); }
 i { font-family: var(--font-heading); font-size: 1.12em; }
 
 @media (max-width: 1000px) {
@@ -47,7 +49,7 @@ i { font-family: var(--font-heading); font-size: 1.12em; }
   .masthead { grid-template-columns: 1fr auto; gap: 0.3rem; }
   .masthead h1 { font-size: 1.05rem; }
   .masthead > [role="group"] { grid-area: 2 / 1 / 3 / 3; }
-  .dugout { grid-template-columns: 1fr; }
+  .dugout { grid-template-columns: 1fr; gap: 0.7rem; }
 }
 
 @media (prefers-reduced-motion: reduce) {

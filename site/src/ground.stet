@@ -43,17 +43,20 @@ pub view Ground(camera: Camera) {
   </Stretched>
   for i, chapter in dictionary.chapters key i {
     <Pin x={camera.x_of(chapter.first + chapter.size / 2)} y={middle}>
-      <text class="letter" y="0.34em" style.font-size="{letter_size(camera, chapter.size)}px">
+      <text
+        class="letter"
+        y="0.34em"
+        style.font-size="min({letter_size(camera, chapter.size)}vw, 150px)"
+      >
         {chapter.letter}
       </text>
     </Pin>
   }
-  for end in End.all { <Goal camera={camera} end={end}/> }
 }
 
 // A letter with few words has a narrow stripe, and has to be small to fit it.
-fn letter_size(camera: Camera, entries: Int) -> Int {
-  (F64(entries) * 900.0 / camera.width).to_int_clamped(0, 150)
+fn letter_size(camera: Camera, entries: Int) -> F64 {
+  min(F64(entries) * 75.0 / camera.width, 22.0)
 }
 
 view Box(end: End, depth: Int, height: F64) {
@@ -65,7 +68,7 @@ view Box(end: End, depth: Int, height: F64) {
   />
 }
 
-view Goal(camera: Camera, end: End) {
+pub view Goal(camera: Camera, end: End) {
   <Pin x={camera.x(if end == :a { 0.0 } else { length })} y={middle}>
     <g class="goal" transform="scale({end.step} 1)">
       <path class="net" d="M0 -62 L52 -46 V62 L0 48 Z"/>

@@ -43,5 +43,8 @@ li::marker { color: var(--primary-text); font: 700 1.25rem var(--font-heading); 
 }
 
 @media (max-width: 860px) {
-  .lobby, .rivals { grid-template-columns: 1fr; }
+  .lobby { grid-template-columns: 1fr; }
+  .rivals { gap: 0.4rem; }
+  .rival, .rival:nth-child(n) { padding: 0.4rem; border-left-width: 6px; line-height: 1.25; }
+  .rival b { font-size: 1rem; }
 }

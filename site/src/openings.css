@@ -18,3 +18,10 @@ small { color: var(--muted-foreground); }
 .scoring { border-color: #a87b00; background: var(--gold); color: var(--ink); }
 .scoring small { color: inherit; font-weight: 700; }
 .chosen { outline: 2px solid var(--primary); outline-offset: -1px; }
+
+@media (max-width: 760px) {
+  .openings { order: -1; gap: 0.3rem; }
+  ul { grid-template-columns: repeat(auto-fit, minmax(45%, 1fr)); }
+  .lane { flex-direction: column; height: 100%; padding: 0.2rem 0.5rem; line-height: 1.2; }
+  .lane i { font-size: 1rem; }
+}

@@ -7,6 +7,6 @@ text { fill: var(--ink); font: 700 14px var(--font-heading); text-anchor: middle
 circle { fill: white; stroke: var(--ink); stroke-width: 2; }
 
 @media (max-width: 760px) {
-  text { font-size: 11px; }
+  text, .end { font-size: 11px; }
   .narrow { display: none; }
 }

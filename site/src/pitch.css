@@ -19,3 +19,10 @@
 .words { font: italic 15px var(--font-heading); }
 .wide { background: #235a48; }
 .wide .caption { display: none; }
+
+/* This leaves room for the lanes and the word above a phone's keyboard. */
+@media (max-width: 760px) {
+  .pitch { height: clamp(180px, 44vw, 300px); }
+  .name { display: none; }
+  .words { translate: 0 -16px; }
+}

@@ -4,8 +4,9 @@ import ./ball { MatchBall, Preview }
 import ./camera { Camera }
 import ./defense { Role }
 import ./dictionary { Entry }
+import ./field { End }
 import ./figures { Pin, Player }
-import ./ground { Ground, Stretched }
+import ./ground { Goal, Ground, Stretched }
 import ./ruler { Ruler }
 import ./squad
 import ./turn { Outcome, Team, Turn }
@@ -21,6 +22,7 @@ pub view Pitch(camera: Camera, turn: Turn, aim: Aim, kicked: Entry?, progress: F
   >
     <Ground camera={camera}/>
     <Guarded camera={camera} turn={turn}/>
+    for end in End.all { <Goal camera={camera} end={end}/> }
     <Ruler camera={camera} turn={turn} typed_place={aim.place()}/>
     <Players camera={camera} turn={turn} outcome={@outcome}/>
     if kicked is none { <Preview camera={camera} turn={turn} aim={aim}/> }

@@ -40,8 +40,13 @@ pub view Ruler(camera: Camera, turn: Turn, typed_place: Entry?) {
 
 fn ribbon(turn: Turn, lane: Lane) -> Text {
   (left, right) = (lane.stretch.first, lane.stretch.last + 1)
-  shift = turn.goal.step * turn.wind
-  "{left},{top} {right},{top} {right + shift},{ground.bottom} {left + shift},{ground.bottom}"
+  (landed_left, landed_right) = (blown(turn, left), blown(turn, right))
+  "{left},{top} {right},{top} {landed_right},{ground.bottom} {landed_left},{ground.bottom}"
+}
+
+// A ribbon stops at the goal line.
+fn blown(turn: Turn, place: Int) -> Int {
+  (place + turn.goal.step * turn.wind).clamp(0, dictionary.size)
 }
 
 view Ticks(camera: Camera) {

@@ -39,7 +39,13 @@ pub var progress = 0.0
 pub live landed = if @progress == 1.0 { @showing } else { none }
 pub live plays = if @landed is some(play) { @current.plays + [play] } else { @current.plays }
 pub live captain_post = @post else @current.turn.defense.captain.middle()
-pub live turn = @current.turn.with_captain_at(@captain_post)
+
+pub live turn = if @post is some(entry) {
+  @current.turn.with_captain_at(entry)
+} else {
+  @current.turn
+}
+
 pub live is_coached = @coached.has(@current.plays.size)
 pub live coach_calls_left = coach.calls_a_match - @coached.size
 pub live typed_aim = aim.assess(@current.turn, @typed)

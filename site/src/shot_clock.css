@@ -19,3 +19,8 @@
 .urgent { background: #b3261e; }
 svg { width: 22px; }
 circle { fill: none; stroke: var(--gold); stroke-width: 5; transition: stroke-dasharray 0.3s; }
+
+@media (max-width: 760px) {
+  .shot-clock { top: 28px; right: 0.4rem; padding-block: 0; border-width: 1px; font-size: 1rem; }
+  svg { width: 16px; }
+}

@@ -39,3 +39,11 @@
 @keyframes flutter { to { transform: rotate(9deg); } }
 @keyframes cross { to { transform: translateX(calc(100% + 120px)); } }
 @keyframes cross-back { from { transform: translateX(110%); } to { transform: translateX(-130px); } }
+
+@media (max-width: 760px) {
+  .stands { height: 30px; }
+  .wind-sign { top: 28px; left: 0.4rem; padding-block: 0; border-width: 1px; font-size: 0.8rem; translate: none; }
+  .wind-sign svg { width: 28px; }
+  .wind-sign b { font-size: 1rem; }
+  .gust text { font-size: 16px; }
+}
