@@ -15,7 +15,11 @@
 .curtain strong { font-weight: inherit; }
 .curtain span { color: var(--gold); }
 
+.confetti { position: absolute; inset: 0; z-index: -1; display: flex; justify-content: space-around; font-size: min(2rem, 4vw); }
+.confetti b { position: relative; top: -12%; align-self: start; animation: tumble linear infinite; }
+
 @keyframes fall { from { opacity: 0; } }
+@keyframes tumble { to { top: 105%; rotate: 400deg; } }
 
 @media (min-width: 1001px) {
   section { grid-column: span 2; }

@@ -1,6 +1,7 @@
 // What's shown when play stops: at half time, before stoppage time, and at the end.
 import browser
 import ./commentary
+import ./dictionary
 import ./game
 import ./report
 import ./session
@@ -8,16 +9,32 @@ import ./session
 // Covers the stadium.
 pub view Curtain() {
   live period = session.current.period()
+  live result = report.of(session.plays).result
 
   <div class="curtain" role="status">
+    if @period == :over and @result == :won { <Confetti/> }
     <strong>
       match @period {
         :first_half | :second_half => "Half time"
         :gale => "Stoppage time"
-        :over => "{report.of(session.plays).result.headline}"
+        :over => "{@result.headline}"
       }
     </strong>
     <span>"{game.goals(session.plays, :home)} – {game.goals(session.plays, :away)}"</span>
+  </div>
+}
+
+view Confetti() {
+  <div class="confetti" aria-hidden="true">
+    for n, chapter in dictionary.chapters key n {
+      <b
+        style.color="hsl({n * 47} 90% 72%)"
+        style.animation-delay="{n * -830}ms"
+        style.animation-duration="{2_600 + n * 370 % 1_500}ms"
+      >
+        {chapter.letter}
+      </b>
+    }
   </div>
 }
 

@@ -1,4 +1,5 @@
 import test_tabs { css }
+import ./letters
 import ./playing { ball_word, kick, open_match, stand_still, text_of }
 
 with test_tabs
@@ -24,6 +25,7 @@ test "a full match stops at half time and before the gale, and then ends" {
   conceded = tab.texts(css(".sentence")).count(sentence => sentence.contains(" scores"))
   expect conceded > 0 and text_of(tab, ".score") == "0 – {conceded}"
   expect text_of(tab, ".curtain strong") == "You lose" and text_of(tab, ".clock") == "Full time"
+  expect tab.count(css(".confetti")) == 0
   expect tab.texts(css("dd"))[0] == "1"
   expect text_of(tab, ".longest") == "Longest kick, 1,679 entries: mingle → pencil +560 → prolong"
 
@@ -54,4 +56,28 @@ test "a friend who follows the link faces the same gales, however they play" {
   friend = open_match("shootout-pocket-3")
   stand_still(friend, 8)
   expect (ball_word(friend), text_of(friend, ".wind-sign")) == last_gale
+}
+
+test "a player who finds every gale's word wins the shootout" {
+  set_time_limit(120s)
+  tab = open_match("shootout-pocket-3")
+  for _ in 0..5 {
+    kick(tab, word_for_goal(tab))
+    stand_still(tab, 1)
+  }
+
+  expect text_of(tab, ".score") == "5 – 2" and text_of(tab, ".curtain strong") == "You win!"
+  expect tab.count(css(".confetti")) == 1
+  tab.click("Choose another match")
+  expect text_of(tab, ".record") == "Won 1, drew 0, lost 0"
+}
+
+// Finds a word as a player would, from the ball's letters and the guide words of the golden lane.
+fn word_for_goal(tab: test_tabs.BrowserTab) -> Text {
+  lane = text_of(tab, ".lane.scoring i").replace("…", "")
+  (first, some(last)) = lane.cut_text(" – ") else panic("no lane leads to goal")
+  ball = ball_word(tab)
+  fitting =
+    dictionary.words.filter(word => first < word < last and letters.shared(word, ball).size >= 3)
+  fitting.get(fitting.size / 2) else panic("no word fits")
 }

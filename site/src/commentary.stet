@@ -1,13 +1,19 @@
 // Puts a play into words.
+import ./coach
 import ./dictionary { word }
 import ./squad
 import ./turn { Play }
 import ./weather
 
-// The kick in brief, as in "mingle → pencil +560 → prolong".
+// The kick in brief, as in "mingle → pencil +560 → prolong". For a ball that was given up,
+// it's a word that would have worked.
 pub fn route(play: Play) -> Text {
   ball = word(play.turn.ball)
-  target = play.target else return ball
+  target = play.target else {
+    missed = coach.suggest(play.turn) else return "{ball} had no way through"
+    return "{ball} could have gone to {word(missed)}"
+  }
+
   landing = match play.outcome() {
     :passed(entry) | :caught(entry, _) => word(entry)
     :goal | :own_goal | :given_up => "goal"

@@ -10,7 +10,8 @@ test "the commentary lists the latest kick first" {
   settle()
   expect tab.texts(css(".minute")) == ["6′", "3′"]
   expect tab.texts(css(".sentence")) == ["Twain is lost for words.", "Poe finds a teammate."]
-  expect tab.texts(css(".feed i")) == ["prolong", "mingle → pencil +560 → prolong"]
+  expect tab.texts(css(".feed i"))
+    == ["prolong could have gone to shorn", "mingle → pencil +560 → prolong"]
 }
 
 test "nothing is told until the ball has come down" {
