@@ -18,6 +18,7 @@ pub type Game {
   rival_word: Entry?,
   rng: Rng,
 }
+  claim if @rival_word is some(target) { field.is_legal(@turn.ball, target) }
 
 pub type OutOfTurn {}
 
@@ -76,6 +77,7 @@ pub fn Game.give_up(edit self) {
 
 // Sends the player's captain to `post`, and lets the rivals kick.
 pub fn Game.defend(edit self, post: Entry) {
+  claim succeeds == old @is_turn_of(:away)
   claim if succeeds { @follows(old self) } else { identical(self, old self) }
   claim if succeeds { @plays[old @plays.size].target == old @rival_word }
   claim if succeeds {

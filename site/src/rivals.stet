@@ -18,6 +18,8 @@ const gale_shortlist = 120
 
 // Thinks of a few words at random, and takes a goal if there's one among them, or else a pass.
 pub fn Rival.choose(self, turn: Turn, edit rng: Rng) -> Entry? {
+  claim if result is some(target) { field.is_legal(turn.ball, target) }
+
   ideas = rng.sample(shortlist(turn), @ideas)
   if ideas.first_where(idea => turn.outcome_of(idea) == :goal) is some(shot) { return shot }
 

@@ -76,6 +76,13 @@ pub fn Play.outcome(self) -> Outcome {
 }
 
 pub fn Play.scorer(self) -> Team? {
+  // Nobody is given a goal, or denied one, except by the ball crossing the line that they attack.
+  claim every team: Team {
+    attacked = if team == @turn.team { @turn.goal } else { @turn.goal.opposite() }
+    (result == team)
+      == (@target is some(target) and field.land(@turn.ball, target, @turn.wind) == :over(attacked))
+  }
+
   match @outcome() {
     :goal => @turn.team
     :own_goal => @turn.team.other()
