@@ -100,15 +100,10 @@ view Rivals() {
 }
 
 view Challenge() {
-  fn accept(offered: Fixture) {
-    router.replace("?")
-    session.start(offered)
-  }
-
   if fixture.from_code(router.query("match") else "") is some(offered) {
     <p class="challenge">
       "You’ve been challenged: {offered.format.title.lower_ascii()} against {offered.rival.title}."
-      <button class="primary" autofocus on.click={accept(offered)}>"Accept"</button>
+      <button class="primary" autofocus on.click={session.start(offered)}>"Accept"</button>
     </p>
   }
 }

@@ -57,3 +57,10 @@ test "a challenge is offered even in a tab that has a match going" {
   tab.click("Accept")
   expect ball_word(tab) == "bandage"
 }
+
+test "a match that's started in place of a challenge is kept too" {
+  tab = open_tab("/?match=shootout-pocket-3")
+  tab.click("Full match")
+  tab.reload()
+  expect text_of(tab, ".clock") == "3′"
+}

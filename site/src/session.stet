@@ -51,6 +51,9 @@ pub live coach_calls_left = coach.calls_a_match - @coached.size
 pub live typed_aim = aim.assess(@current.turn, @typed)
 
 pub fn start(fixture: Fixture) {
+  // A challenge that stayed in the address would be offered again after a reload.
+  if router.query("match") is not none { router.replace("?") }
+
   begin_turn(Game(fixture))
   @is_playing = true
   @coached = []

@@ -29,6 +29,8 @@ pub view Stadium(
   <div
     class="stadium"
     class.steerable={is_steerable}
+    // This leaves the focus on the word or the slider, so that Enter still kicks.
+    on.mousedown={event.prevent_default()}
     on.pointerdown={
       @is_pressed = true
       point(event)

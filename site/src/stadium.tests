@@ -30,7 +30,7 @@ test "the player can't move the rivals' defenders" {
   tab = open_match()
   before = tab.texts(css(".caption .words"))
   tab.click(css(".stadium"))
-  expect tab.texts(css(".caption .words")) == before
+  expect tab.texts(css(".caption .words")) == before and tab.is_focused("Your word")
 }
 
 test "the arrow keys move the captain, and Enter lets the rivals kick" {
