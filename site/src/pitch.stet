@@ -12,7 +12,8 @@ import ./squad
 import ./turn { Outcome, Team, Turn }
 
 pub view Pitch(camera: Camera, turn: Turn, aim: Aim, kicked: Entry?, progress: F64) {
-  live outcome = kicked.map(target => turn.outcome_of(target))
+  // Nobody runs for the ball until it's on its way down, or they would give the result away.
+  live outcome = if progress > 0.65 { kicked.map(target => turn.outcome_of(target)) } else { none }
 
   <svg
     class="pitch"
@@ -24,7 +25,7 @@ pub view Pitch(camera: Camera, turn: Turn, aim: Aim, kicked: Entry?, progress: F
     <Guarded camera={camera} turn={turn}/>
     for end in End.all { <Goal camera={camera} end={end}/> }
     <Ruler camera={camera} turn={turn} typed_place={aim.place()}/>
-    <Players camera={camera} turn={turn} outcome={@outcome}/>
+    <Players camera={camera} turn={turn} outcome={@outcome} is_kicked={kicked is not none}/>
     if kicked is none { <Preview camera={camera} turn={turn} aim={aim}/> }
     <MatchBall camera={camera} turn={turn} target={kicked} progress={progress}/>
   </svg>
@@ -45,7 +46,7 @@ view Guarded(camera: Camera, turn: Turn) {
   </Stretched>
 }
 
-view Players(camera: Camera, turn: Turn, outcome: Outcome?) {
+view Players(camera: Camera, turn: Turn, outcome: Outcome?, is_kicked: Bool) {
   for team in Team.all {
     is_attacking = team == turn.team
     facing = if is_attacking { turn.goal.step } else { -turn.goal.step }
@@ -62,7 +63,7 @@ view Players(camera: Camera, turn: Turn, outcome: Outcome?) {
             team={team}
             is_keeper={role == :keeper}
             facing={facing}
-            is_kicking={is_attacking and role == turn.kicker and outcome is not none}
+            is_kicking={is_attacking and role == turn.kicker and is_kicked}
           />
         </g>
         if not is_attacking and not is_on_the_ball { <Caption turn={turn} role={role}/> }

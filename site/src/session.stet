@@ -18,13 +18,14 @@ pub var is_playing = false
 // This stands idle until a match is started.
 pub var current = Game(Fixture { format: :full, rival: :pocket, seed: 1 })
 
+// Every move so far, which is what gets saved.
 var moves: List<Move> = []
 
 // Play stops at the end of each period.
 pub var is_stopped = false
 
 pub var typed = ""
-pub var has_tried = false
+pub var has_tried = false  // Whether Kick has been pressed on what's typed.
 
 // The kicks on which the coach was asked, each given by how many came before it.
 var coached: List<Int> = []

@@ -53,6 +53,7 @@ fn attacking_spot(turn: Turn, role: Role) -> Spot {
     return Spot { entry: turn.goal.opposite().entry_at(120), y: defending_y(:keeper) }
   }
 
+  // The others spread out downwind, so that in a gale they are all over the field.
   lead = if role == turn.receiver() { turn.wind / 2 } else { turn.wind * (Int(role) - 1) / 5 }
   entry = (turn.ball + turn.goal.step * lead).clamp(0, dictionary.size - 1)
   Spot { entry, y: if role == turn.receiver() { 73.0 } else { 22.0 } }

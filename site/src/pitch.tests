@@ -1,0 +1,38 @@
+// These measure the drawing in a real browser, against the words that it stands for.
+import test_tabs { BrowserTab, css, wait }
+import ./helpers { at }
+import ./playing { open_match }
+
+with test_tabs
+
+fn center(tab: BrowserTab, selector: Str) -> F64 {
+  box = tab.bounding_box(css(selector))
+  box.x + box.width / 2.0
+}
+
+// The entry that's drawn at `x`, going by the mown stripes of M and O, which are the seventh and
+// eighth.
+fn entry_at(tab: BrowserTab, x: F64) -> F64 {
+  m = tab.bounding_box(css(".stripe:nth-of-type(7)")).x
+  o = tab.bounding_box(css(".stripe:nth-of-type(8)")).x
+  F64(at("macabre")) + (x - m) / (o - m) * F64(at("oaf") - at("macabre"))
+}
+
+fn is_at(tab: BrowserTab, x: F64, word: Str) -> Bool {
+  (entry_at(tab, x) - F64(at(word))).abs() < 5.0
+}
+
+test "the ball, a defender's stretch and the landing spot are drawn at their words" {
+  tab = open_match()
+  tab.type("Your word", "pencil")
+  wait(1s)
+  expect is_at(tab, center(tab, ".leather circle"), "mingle")
+  expect is_at(tab, center(tab, ".pointer path"), "pencil")
+  expect is_at(tab, center(tab, ".preview .spot"), "prolong")
+  band = tab.bounding_box(css(".guarded.front"))
+  expect is_at(tab, band.x, "overlord") and is_at(tab, band.x + band.width, "partridge")
+
+  tab.press("enter")
+  wait(2_500ms)
+  expect is_at(tab, center(tab, ".leather circle"), "prolong")
+}
