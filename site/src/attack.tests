@@ -24,3 +24,11 @@ test "the coach answers three times in a match" {
   tab.click("Play again")
   expect not tab.is_disabled("Ask the coach (3 left)")
 }
+
+test "the tally counts different letters, up to the three that are needed" {
+  (typed, tally) =
+    each(("", "0 of 3"), ("noon", "1 of 3"), ("moon", "2 of 3"), ("nimble", "3 of 3"))
+  tab = open_match()
+  tab.type("Your word", typed)
+  expect text_of(tab, ".tally") == tally
+}

@@ -26,7 +26,10 @@ test "a full match stops at half time and before the gale, and then ends" {
   expect conceded > 0 and text_of(tab, ".score") == "0 – {conceded}"
   expect text_of(tab, ".curtain strong") == "You lose" and text_of(tab, ".clock") == "Full time"
   expect tab.count(css(".confetti")) == 0
-  expect tab.texts(css("dd"))[0] == "1"
+  expect text_of(tab, ".curtain span") == "0 – {conceded}"
+  won_back = tab.texts(css(".feed .away .sentence"))
+    .count(sentence => sentence.contains(" cuts out ") or sentence.contains(" saves "))
+  expect won_back > 0 and tab.texts(css("dd")) == ["1", "{won_back}", "0"]
   expect text_of(tab, ".longest") == "Longest kick, 1,679 entries: mingle → pencil +560 → prolong"
 
   tab.click("Play again")

@@ -40,3 +40,16 @@ test "in a closing gale only the way to goal is listed, and there's no captain t
   expect text_of(tab, ".lane i") == "Your goal" and tab.count(css("input")) == 0
   expect tab.is_focused("Let them kick")
 }
+
+test "the captain goes back into line after each kick" {
+  tab = open_match()
+  tab.click("Give up the ball")
+  settle()
+  tab.type("Captain’s position", "6200")
+  tab.click("Let them kick")
+  settle()
+  expect text_of(tab, ".feed li:first-child .sentence") == "Murray finds a teammate."
+
+  // The rivals are attacking A, so all of the defenders are now well before where he was sent.
+  expect tab.texts(css(".caption .words"))[2] < "highland"
+}

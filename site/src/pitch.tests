@@ -36,3 +36,9 @@ test "the ball, a defender's stretch and the landing spot are drawn at their wor
   wait(2_500ms)
   expect is_at(tab, center(tab, ".leather circle"), "prolong")
 }
+
+test "the overview has the ball under the right letter" {
+  tab = open_match()
+  m = tab.bounding_box(css(".overview > svg:nth-of-type(13) rect"))
+  expect m.x < center(tab, ".overview circle") < m.x + m.width
+}

@@ -7,6 +7,7 @@ test "a reload keeps the match, and the coach's count" {
   tab = open_match()
   tab.click("Ask the coach (3 left)")
   kick(tab, "pencil")
+  tab.reload()
   stand_still(tab, 2)
   before = tab.screen()
   tab.reload()
