@@ -50,16 +50,16 @@ These are proved, for calls that return:
 - **Every defender moves after every kick,** by one entry at least.
 - **A gale can always be scored from:** a wind that's made as a gale has a legal word that it carries
   over the line. That keepers get these winds, and that nobody else does, is only tested.
-- **The preview is true.** When a word is judged legal as it's typed, that's the word in the field,
-  and the outcome given is the kick's. Every entry in a lane has that lane's result.
+- **The preview is true.** When typed text is judged a legal kick, it is one, and the outcome that's
+  given is that kick's.
 
 These are only tested:
 
 - All that's on the screen, including that the wind and the defenders shown are the turn's own. Page
   tests read back the figures, lanes and commentary, and measure the drawing in Chromium.
 - The word list is in order, every word can be looked up, and every word has at least one legal kick.
-- The schedule, adding up the score, where defenders line up, which word the rivals choose, the
-  lanes' guide words and counts, the coach, the shot clock, saving and challenge links.
+- The schedule, adding up the score, where defenders line up, which legal word the rivals choose,
+  the open lanes, the coach, the shot clock, saving and challenge links.
 
 Nothing checks how the sounds sound.
 
