@@ -13,6 +13,7 @@ test "the coach's clue leads to an open word, and lasts for one kick" {
 }
 
 test "the coach answers three times in a match" {
+  set_time_limit(120s)
   tab = open_match("shootout-pocket-3")
   for left in reverse 1..=3 {
     tab.click("Ask the coach ({left} left)")

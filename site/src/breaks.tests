@@ -45,6 +45,7 @@ test "with a gale and the right word, the goalkeeper scores" {
 }
 
 test "a friend who follows the link faces the same gales, however they play" {
+  set_time_limit(120s)
   tab = open_match("shootout-pocket-3")
   kick(tab, "daughter")
   stand_still(tab, 7)

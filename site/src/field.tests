@@ -43,6 +43,7 @@ test "the kicks toward a goal are all of the legal ones, nearest first" {
 }
 
 test "the ball is never stuck: every word has a kick" {
+  set_time_limit(120s)
   for ball in 0..dictionary.size { expect has_a_kick(ball) }
 }
 

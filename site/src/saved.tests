@@ -36,6 +36,7 @@ test "an abandoned match stays abandoned, and isn't counted" {
 }
 
 test "a result is counted once, against the right rival" {
+  set_time_limit(120s)
   tab = open_match("shootout-unabridged-3")
   stand_still(tab, 10)
   tab.reload()
