@@ -19,7 +19,7 @@
 .confetti b { position: relative; top: -12%; align-self: start; animation: tumble linear infinite; }
 
 @keyframes fall { from { opacity: 0; } }
-@keyframes tumble { to { top: 105%; rotate: 400deg; } }
+@keyframes tumble { to { transform: translateY(600px) rotate(400deg); } }
 
 @media (min-width: 1001px) {
   section { grid-column: span 2; }
