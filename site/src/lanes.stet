@@ -16,6 +16,10 @@ pub fn prospect_of(turn: Turn, target: Entry) -> Prospect {
   }
 }
 
+spec fn is_ahead(turn: Turn, target: Entry) -> Bool {
+  1 <= (if turn.goal == :z { target - turn.ball } else { turn.ball - target }) <= 1_500
+}
+
 // Covers the forward half of the range, in alphabetical order.
 pub fn ahead(turn: Turn) -> List<Lane> {
   claim every lane in result {
@@ -66,8 +70,53 @@ pub fn Opening.landings(self, turn: Turn) -> Stretch? {
   Stretch { first: try Entry.of(@stretch.first + shift), last: try Entry.of(@stretch.last + shift) }
 }
 
+// A legal kick toward the goal that would score, or land in the open.
+spec fn gets_through(turn: Turn, target: Entry) -> Bool {
+  field.is_legal(turn.ball, target)
+    and (target > turn.ball) == (turn.goal == :z)
+    and turn.outcome_of(target) is :goal | :passed(_)
+}
+
+// All of its words are ahead, and either they all score, or they all land in the open and in its
+// gap.
+spec fn keeps_its_promise(turn: Turn, opening: Opening) -> Bool {
+  every target in opening.stretch.first..=opening.stretch.last {
+    is_ahead(turn, target) and match turn.outcome_of(target) {
+      :goal => opening.is_goal and opening.landings(turn) is none
+      :passed(entry) =>
+        not opening.is_goal and opening.landings(turn) is some(gap) and gap.has(entry)
+      else => false
+    }
+  }
+}
+
 // Lists the best first, which is the one that gets nearest to the goal.
 pub fn openings(turn: Turn) -> List<Opening> {
+  // No kick that gets through is left out.
+  claim every target: Entry {
+    if gets_through(turn, target) {
+      any opening in result { opening.stretch.has(target) }
+    }
+  }
+
+  // Each opening is wholly nearer to the goal than those after it, so no kick is in two.
+  claim every later in 0..result.size {
+    every earlier in 0..later {
+      (better, worse) = (result[earlier].stretch, result[later].stretch)
+      if turn.goal == :z { better.first > worse.last } else { better.last < worse.first }
+    }
+  }
+
+  // Its count is exact.
+  claim every opening in result {
+    targets = range_list(opening.stretch.first, opening.stretch.last + 1)
+    opening.words > 0
+      and opening.words == targets.count(target => field.is_legal(turn.ball, target))
+  }
+
+  // Each word that's counted does what the opening says.
+  claim every opening in result { keeps_its_promise(turn, opening) }
+
   var found = List<Opening>()
   for lane in ahead(turn) {
     if lane.prospect is :guarded(_) { continue }
