@@ -52,6 +52,10 @@ These are proved, for calls that return:
   over the line. That keepers get these winds, and that nobody else does, is only tested.
 - **The preview is true.** When typed text is judged a legal kick, it is one, and the outcome that's
   given is that kick's.
+- **The lanes and gaps are complete.** For either team, every legal forward kick that would score or
+  land in the open is in exactly one, and the one nearest the goal comes first. Each count is exact
+  and at least one. Every word that's counted does what its lane says, and a gap takes in all of its
+  kicks' landings.
 
 These are only tested:
 
@@ -59,7 +63,7 @@ These are only tested:
   tests read back the figures, lanes and commentary, and measure the drawing in Chromium.
 - The word list is in order, every word can be looked up, and every word has at least one legal kick.
 - The schedule, adding up the score, where defenders line up, which legal word the rivals choose,
-  the open lanes, the coach, the shot clock, saving and challenge links.
+  the guide words, which lane lights, the coach, the shot clock, saving and challenge links.
 
 Nothing checks how the sounds sound.
 

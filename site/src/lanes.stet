@@ -22,6 +22,14 @@ spec fn is_ahead(turn: Turn, target: Entry) -> Bool {
 
 // Covers the forward half of the range, in alphabetical order.
 pub fn ahead(turn: Turn) -> List<Lane> {
+  claim every target: Entry {
+    is_ahead(turn, target) == any lane in result { lane.stretch.has(target) }
+  }
+
+  claim every later in 0..result.size {
+    every earlier in 0..later { result[earlier].stretch.last < result[later].stretch.first }
+  }
+
   claim every lane in result {
     every target in lane.stretch.first..=lane.stretch.last {
       prospect_of(turn, target) == lane.prospect
@@ -31,6 +39,15 @@ pub fn ahead(turn: Turn) -> List<Lane> {
   reach = field_ahead(turn) else return []
   var lanes = List<Lane>(), first = reach.first
   for target in reach.first..=reach.last {
+    invariant first <= target
+      and (target > reach.last
+        or every entry in first..target { prospect_of(turn, entry) == prospect_of(turn, target) })
+    invariant every lane in lanes {
+      every entry in lane.stretch.first..=lane.stretch.last {
+        prospect_of(turn, entry) == lane.prospect
+      }
+    }
+
     prospect = prospect_of(turn, target)
     if target == reach.last or prospect_of(turn, target + 1) != prospect {
       lanes.push(Lane { stretch: Stretch { first, last: target }, prospect })
@@ -47,7 +64,7 @@ fn field_ahead(turn: Turn) -> Stretch? {
   Stretch.between(turn.goal.entry_at(depth - 1), turn.goal.entry_at(max(0, depth - field.range)))
 }
 
-// A lane that's worth aiming for. `stretch` runs between two guide words, and has `words` kicks.
+// A lane that's worth aiming for. `stretch` is the whole of it, and has `words` kicks.
 pub data Opening { stretch: Stretch, is_goal: Bool, words: Size }
 
 // The guide words. One that could be played is cut short, to leave something to work out.
@@ -117,34 +134,46 @@ pub fn openings(turn: Turn) -> List<Opening> {
   // Each word that's counted does what the opening says.
   claim every opening in result { keeps_its_promise(turn, opening) }
 
+  lanes = ahead(turn)
   var found = List<Opening>()
-  for lane in ahead(turn) {
+  for at, lane in lanes {
+    invariant every done in lanes[..at] {
+      if done.prospect is not :guarded(_) and count_kicks(turn.ball, done.stretch) > 0 {
+        any opening in found { opening.stretch == done.stretch }
+      }
+    }
+
+    invariant every opening in found { keeps_its_promise(turn, opening) }
+    invariant every opening in found {
+      every i in at..lanes.size { opening.stretch.last < lanes[i].stretch.first }
+    }
+
+    invariant every later in 0..found.size {
+      every earlier in 0..later { found[earlier].stretch.last < found[later].stretch.first }
+    }
+
     if lane.prospect is :guarded(_) { continue }
-    stretch = without_giveaways(turn.ball, lane.stretch) else continue
-    found.push(Opening {
-      stretch,
-      is_goal: lane.prospect == :goal,
-      words: count_kicks(turn.ball, stretch),
-    })
+    words = count_kicks(turn.ball, lane.stretch)
+    if words == 0 { continue }
+    opening = Opening { stretch: lane.stretch, is_goal: lane.prospect == :goal, words }
+    prove is_ahead(turn, lane.stretch.first) and is_ahead(turn, lane.stretch.last)
+    prove prospect_of(turn, lane.stretch.first) == lane.prospect
+    prove prospect_of(turn, lane.stretch.last) == lane.prospect
+    prove keeps_its_promise(turn, opening)
+    found.push(opening)
   }
 
   if turn.goal == :z { found.reversed() } else { found }
 }
 
-// A guide word that could itself be played would give the answer away, so this draws the ends in to
-// words that can't, unless that would leave nothing to find. It's none if there's nothing anyway.
-fn without_giveaways(ball: Entry, whole: Stretch) -> Stretch? {
-  if count_kicks(ball, whole) == 0 { return none }
-  var first = whole.first, last = whole.last
-  while first < last and field.find_foul(ball, first) is none { first += 1 }
-  while first < last and field.find_foul(ball, last) is none { last -= 1 }
-  if last - first > 1 and count_kicks(ball, Stretch { first, last }) > 0 {
-    Stretch { first, last }
-  } else {
-    whole
-  }
-}
-
 fn count_kicks(ball: Entry, stretch: Stretch) -> Size {
+  claim every target: Entry {
+    if stretch.has(target) and field.is_legal(ball, target) { result > 0 }
+  }
+
+  prove every target in stretch.first..=stretch.last {
+    stretch.entries()[target - stretch.first] == target
+  }
+
   stretch.entries().count(target => field.find_foul(ball, target) is none)
 }

@@ -21,8 +21,9 @@ test "the way to goal is listed first, at either end" {
 
 test "a guide word doesn't give the answer away" {
   for opening in openings(sample_turn()) {
-    expect field.find_foul(at("melon"), opening.stretch.first) == :too_few_letters
-    expect field.find_foul(at("melon"), opening.stretch.last) == :too_few_letters
+    for guide in opening.label(at("melon")).split_text(" – ") {
+      expect guide.ends_with("…") or field.find_foul(at("melon"), at(guide)) == :too_few_letters
+    }
   }
 }
 

@@ -6,8 +6,8 @@ with test_tabs
 test "the open lanes are listed longest first, with how many words each has" {
   tab = open_match()
   expect tab.texts(css(".lane i"))
-    == ["plethora – possess", "outhouse – petrel", "north – offhand", "mirror – mystify"]
-  expect tab.texts(css(".lane small")) == ["31 words", "84 words", "44 words", "125 words"]
+    == ["plen… – possi…", "outhouse – petrel", "norma… – offhand", "min… – mysti…"]
+  expect tab.texts(css(".lane small")) == ["33 words", "84 words", "45 words", "148 words"]
   expect tab.count(css(".lane.chosen")) == 0
   tab.type("Your word", "pe")
   expect text_of(tab, ".lane.chosen i") == "outhouse – petrel"
@@ -28,8 +28,8 @@ test "clicking a gap sends the captain into it" {
   tab.click("Give up the ball")
   settle()
   tab.click(css(".openings li:first-child button"))
-  expect text_of(tab, ".lane.chosen i") == "heartfelt – hyena"
-  expect tab.texts(css(".caption .words"))[2] == "herring – hound"
+  expect text_of(tab, ".lane.chosen i") == "hearten – ibex"
+  expect tab.texts(css(".caption .words"))[2] == "hew – houseboat"
 }
 
 test "in a closing gale only the way to goal is listed, and there's no captain to move" {
