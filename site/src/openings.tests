@@ -70,6 +70,15 @@ test "the words at both ends of a lane light it" {
   for word in ["date", "deadly"] { expect lit_by(tab, word) == ["17 words to score"] }
 }
 
+test "a guide word can't be copied out and kicked" {
+  tab = open_match(each("shootout-pocket-3", "shootout-pocket-5"))
+  guides = text_of(tab, ".lane i").replace("…", "").split_text(" – ")
+  for guide in guides {
+    tab.type("Your word", guide)
+    expect text_of(tab, ".advice") != "That’s over the line. Shoot!"
+  }
+}
+
 test "every word that lands in the open is counted, and lights its own lane" {
   tab = open_match()
   expect counts(tab) == ["33 words", "84 words", "45 words", "148 words"]
