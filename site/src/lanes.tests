@@ -27,6 +27,37 @@ test "a guide word doesn't give the answer away" {
   }
 }
 
+test "no guide word spells out a word that can be played, forward or back" (
+  goal: field.End,
+  ball: Entry,
+  wind: field.Wind,
+) {
+  kicks = (field.kicks_toward(:a, ball) + field.kicks_toward(:z, ball)).map(
+    target => Text(dictionary.word(target))
+  )
+  for opening in openings(Turn { ..sample_turn(), goal, ball, wind }) {
+    for guide in opening.label(ball).split_text(" – ") {
+      // The ball's own word is on the screen already.
+      if guide == dictionary.word(ball) { continue }
+      expect kicks.filter(kick => guide.starts_with(kick)) == []
+    }
+  }
+}
+
+test "the guide words take in every word that's counted" (
+  goal: field.End,
+  ball: Entry,
+  wind: field.Wind,
+) {
+  kicks = field.kicks_toward(goal, ball)
+  for opening in openings(Turn { ..sample_turn(), goal, ball, wind }) {
+    label = opening.label(ball)
+    for target in kicks.filter(target => opening.stretch.has(target)) {
+      expect takes_in(label, dictionary.word(target))
+    }
+  }
+}
+
 test "an opening has as many words as it says, and each does what it promises" (
   goal: field.End,
   ball: Entry,
@@ -44,4 +75,16 @@ test "an opening has as many words as it says, and each does what it promises" (
       }
     }
   }
+}
+
+// Reads a pair of guide words as README.md says to.
+fn takes_in(label: Str, word: Str) -> Bool {
+  (first, some(last)) = label.cut_text(" – ") else panic("{label} isn't a pair")
+  stands_for(first, word)
+    or stands_for(last, word)
+    or first.replace("…", "") < word < last.replace("…", "")
+}
+
+fn stands_for(guide: Str, word: Str) -> Bool {
+  guide.strip_suffix("…") is some(start) and word.starts_with(start)
 }
