@@ -18,6 +18,26 @@ and SVG, written in Stet. Stet's pages are experimental, and this one has only b
 - **Wait for a gale.** When the ball is in a keeper's own penalty area, half of the time there's a
   wind that carries the few longest kicks the whole length of the field.
 
+### Reading the guide words
+
+Each of your lanes has two guide words, and every word that it counts lies between them in
+alphabetical order. Neither is a word that you could kick to, or begins with one, though one may be
+the ball's own word.
+
+- **A whole word can't be played.** "data – deaf" means after "data" and before "deaf".
+- **One that ends in "…" stands for every word that begins that way,** at either end of the lane. So
+  "cont… – cookie" takes in "contact", and "overuse – perfo…" takes in "performer".
+
+A guide word is the nearest word that can't be played, unless cutting the lane's end word short marks
+the place more closely. A cut shows as few letters as will do that, and about two thirds of the word
+at most. So the guide words can also take in words just outside the lane, as "data – deaf" does
+"database". Those aren't counted, and typing one doesn't light the lane.
+
+A gap's two words are where the rivals' kicks would land, and both are part of it. The gaps are those
+that the rivals saw when they chose their word, so they stay put as you move your captain.
+
+### Matches
+
 A full match is thirty kicks, with a change of ends halfway, and then a gale for each keeper. A
 shootout is five gales each, and ends with a link that gives a friend the same ones. There are three
 rivals. The two stronger ones tackle you after 45 or 25 seconds. A match survives a reload of its
@@ -63,7 +83,8 @@ These are only tested:
   tests read back the figures, lanes and commentary, and measure the drawing in Chromium.
 - The word list is in order, every word can be looked up, and every word has at least one legal kick.
 - The schedule, adding up the score, where defenders line up, which legal word the rivals choose,
-  the guide words, which lane lights, the coach, the shot clock, saving and challenge links.
+  the coach, the shot clock, saving and challenge links.
+- The guide words, which lane lights up, and that a closing gale lists only the way to goal.
 
 Nothing checks how the sounds sound.
 
@@ -71,9 +92,9 @@ Nothing checks how the sounds sound.
 
 It's all in site/src. The rules have no vars or views, and build on each other in this order:
 `dictionary`, `letters`, `field`, `defense`, `weather`, `turn`, `rivals`, `schedule`, `referee` and
-`game`. `lanes`, `aim`, `advice`, `coach`, `commentary` and `report` explain a turn or a match, and
-`camera`, `flight` and `squad` lay out its picture. `session` has the state, and `saved` keeps it.
-The views start at `app`, which shows `menu` or `match_screen`.
+`game`. `lanes`, `guide_words`, `aim`, `advice`, `coach`, `commentary` and `report` explain a turn or
+a match, and `camera`, `flight` and `squad` lay out its picture. `session` has the state, and `saved`
+keeps it. The views start at `app`, which shows `menu` or `match_screen`.
 
 After editing words.txt, set `dictionary.size` to its new length. Many tests name words and entries,
 and the menu describes one particular kick, so those will need another look too.

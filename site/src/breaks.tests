@@ -38,7 +38,7 @@ test "a full match stops at half time and before the gale, and then ends" {
 
 test "with a gale and the right word, the goalkeeper scores" {
   tab = open_match("shootout-pocket-3")
-  expect ball_word(tab) == "bandage" and text_of(tab, ".lane.scoring i") == "dat… – dead…"
+  expect ball_word(tab) == "bandage" and text_of(tab, ".lane.scoring i") == "data – deaf"
   kick(tab, "daughter")
   expect text_of(tab, ".score") == "1 – 0"
   expect text_of(tab, ".sentence") == "Austen scores from the other end of the dictionary!"

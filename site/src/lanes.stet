@@ -2,6 +2,7 @@
 import ./defense { Role, Stretch }
 import ./dictionary { Entry }
 import ./field
+import ./guide_words
 import ./turn { Turn }
 
 pub type Prospect = open | guarded(Role) | goal
@@ -67,19 +68,7 @@ fn field_ahead(turn: Turn) -> Stretch? {
 // A lane that's worth aiming for. `stretch` is the whole of it, and has `words` kicks.
 pub data Opening { stretch: Stretch, is_goal: Bool, words: Size }
 
-// The guide words. One that could be played is cut short, to leave something to work out.
-pub fn Opening.label(self, ball: Entry) -> Text {
-  "{guide(ball, @stretch.first)} – {guide(ball, @stretch.last)}"
-}
-
-fn guide(ball: Entry, entry: Entry) -> Text {
-  word = dictionary.word(entry)
-  if field.find_foul(ball, entry) is none {
-    "{word.first_bytes((2 * word.size + 1) / 3)}…"
-  } else {
-    word
-  }
-}
+pub fn Opening.label(self, ball: Entry) -> Text { guide_words.label(ball, @stretch) }
 
 // Where the opening's kicks come down. It's none for those that cross the line.
 pub fn Opening.landings(self, turn: Turn) -> Stretch? {

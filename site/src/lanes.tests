@@ -22,7 +22,7 @@ test "the way to goal is listed first, at either end" {
 test "a guide word doesn't give the answer away" {
   for opening in openings(sample_turn()) {
     for guide in opening.label(at("melon")).split_text(" – ") {
-      expect guide.ends_with("…") or field.find_foul(at("melon"), at(guide)) == :too_few_letters
+      expect guide.ends_with("…") or field.find_foul(at("melon"), at(guide)) is not none
     }
   }
 }

@@ -6,7 +6,7 @@ with test_tabs
 test "the open lanes are listed longest first, with how many words each has" {
   tab = open_match()
   expect tab.texts(css(".lane i"))
-    == ["plen… – possi…", "outhouse – petrel", "norma… – offhand", "min… – mysti…"]
+    == ["plen… – possibly", "outhouse – petrel", "norm – offhand", "mingle – myth"]
   expect tab.texts(css(".lane small")) == ["33 words", "84 words", "45 words", "148 words"]
   expect tab.count(css(".lane.chosen")) == 0
   tab.type("Your word", "pe")

@@ -1,0 +1,26 @@
+import ./helpers { at }
+
+fn between(ball: Str, first: Str, last: Str) -> Text {
+  label(at(ball), Stretch { first: at(first), last: at(last) })
+}
+
+test between {
+  // Neither end can be played, so both are shown.
+  "mingle", "outhouse", "petrel"  => "outhouse – petrel"
+
+  // Both can, and their neighbors can't.
+  "mingle", "mini", "mystique"    => "mingle – myth"
+
+  // The ball's word may be shown though it begins with "dead", but "deal…" may not.
+  "deadly", "deaf", "dealt"       => "deadly – dea…"
+
+  // Four letters are enough to shut out "consumer", which comes just before.
+  "anthem", "contact", "cookie"   => "cont… – cookie"
+
+  // "dat…" would be no closer than "data", and "dead…" would be a word to play.
+  "bandage", "date", "deadly"     => "data – deaf"
+
+  // The first and last words have no neighbor beyond them.
+  "ardor", "aardvark", "aardvark" => "a… – aback"
+  "voyage", "zygote", "zygote"    => "zucchini – z…"
+}
