@@ -75,7 +75,7 @@ These are proved, for calls that return:
 - **The lanes and gaps are complete.** For either team, every legal forward kick that would score or
   land in the open is in exactly one, and the one nearest the goal comes first. Each count is exact
   and at least one. Every word that's counted does what its lane says, and a gap takes in all of its
-  kicks' landings.
+  kicks' landings. In a closing gale the page shows just the one that scores.
 
 These are only tested:
 
