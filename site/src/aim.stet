@@ -19,6 +19,19 @@ pub fn assess(turn: Turn, typed: Str) -> Aim {
       and outcome == turn.outcome_of(target)
   }
 
+  // No good word is refused, and a bad one is refused for the rule that it breaks.
+  claim every target: Entry {
+    if dictionary.word(target) == typed or dictionary.word(target) == tidy(typed) {
+      if field.is_legal(turn.ball, target) {
+        result == :legal(target, turn.outcome_of(target))
+      } else {
+        result is :foul(entry, foul)
+          and entry == target
+          and field.find_foul(turn.ball, target) == foul
+      }
+    }
+  }
+
   text = tidy(typed)
   if text.is_empty() { return :blank }
   target = dictionary.find(text) else {

@@ -33,3 +33,8 @@ test "the tally counts different letters, up to the three that are needed" {
   tab.type("Your word", typed)
   expect text_of(tab, ".tally") == tally
 }
+
+test "the longest word fits in the box" {
+  limit = open_match().attribute("Your word", "maxlength") else panic("the box has no limit")
+  expect limit.to_int() is some(room) and dictionary.words.all(word => word.size <= room)
+}

@@ -2,10 +2,27 @@
 
 const source: [u8] = embed "words.txt"
 
-pub const words: List<Text> = source.utf8_lossy().words().list().map(word => Text(word))
-
-// The length of the field. A test checks it against words.txt.
+// The length of the field.
 pub const size = 12_111
+
+// The build stops if words.txt doesn't fit this, so proofs can rely on it.
+type WordList = List<Text> where it.size == size and is_alphabetical(it) and it.all(is_plain)
+
+fn is_alphabetical(list: [Text]) -> Bool {
+  claim result == every later in 0..list.size {
+    every earlier in 0..later { list[earlier] < list[later] }
+  }
+
+  for i in 1..list.size {
+    if list[i - 1] >= list[i] { return false }
+  }
+
+  true
+}
+
+fn is_plain(text: Str) -> Bool { not text.is_empty() and text.trim().lower_ascii() == text }
+
+pub const words: WordList = source.utf8_lossy().words().list().map(word => Text(word))
 
 // A place on the field, which is a word's position in the list.
 pub type Entry = Int where 0 <= it < size
@@ -16,7 +33,7 @@ pub fn word(entry: Entry) -> Str { words[entry] }
 pub fn place_of(text: Str) -> Entry { min(words.partition_point(other => other < text), size - 1) }
 
 pub fn find(text: Str) -> Entry? {
-  claim if result is some(entry) { word(entry) == text }
+  claim every entry: Entry { (result == entry) == (word(entry) == text) }
 
   entry = place_of(text)
   if word(entry) == text { entry } else { none }
