@@ -19,6 +19,8 @@ pub table End | letter: Str | step: Int {
 }
 
 pub fn End.opposite(self) -> End {
+  claim result != self
+
   if self == :a { :z } else { :a }
 }
 
@@ -50,12 +52,33 @@ pub fn find_foul(ball: Entry, target: Entry) -> Foul? {
   if shared.size < letters_needed { :too_few_letters } else { none }
 }
 
+pub spec fn is_kick_toward(end: End, ball: Entry, target: Entry) -> Bool {
+  is_legal(ball, target) and (target > ball) == (end == :z)
+}
+
 // Every word that can be kicked to in the direction of `end`, from the nearest to the farthest.
 pub fn kicks_toward(end: End, ball: Entry) -> List<Entry> {
-  claim every target in result { is_legal(ball, target) and (target > ball) == (end == :z) }
+  claim every target: Entry { result.has(target) == is_kick_toward(end, ball, target) }
+  claim every later in 0..result.size {
+    every earlier in 0..later {
+      (result[earlier] - ball).abs() < (result[later] - ball).abs()
+    }
+  }
 
   var targets = List<Entry>()
   for distance in 1..=range {
+    invariant every target: Entry {
+      targets.has(target)
+        == (is_kick_toward(end, ball, target) and (target - ball).abs() < distance)
+    }
+
+    invariant every target in targets { (target - ball).abs() < distance }
+    invariant every later in 0..targets.size {
+      every earlier in 0..later {
+        (targets[earlier] - ball).abs() < (targets[later] - ball).abs()
+      }
+    }
+
     target = Entry.of(ball + end.step * distance) else break
     if find_foul(ball, target) is none { targets.push(target) }
   }

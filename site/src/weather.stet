@@ -7,15 +7,23 @@ const strongest_breeze = 900
 
 pub fn is_gale(wind: Wind) -> Bool { wind > strongest_breeze }
 
-pub fn breeze(edit rng: Rng) -> Wind { 10 * rng.between(20, strongest_breeze / 10) }
+pub fn breeze(edit rng: Rng) -> Wind {
+  claim not is_gale(result)
+
+  10 * rng.between(20, strongest_breeze / 10)
+}
 
 // A wind that carries just the few longest kicks over the line. It's none if no word goes forward.
 pub fn gale(goal: End, ball: Entry, edit rng: Rng) -> Wind? {
+  claim (result is none) == every target: Entry { not field.is_kick_toward(goal, ball, target) }
   claim if result is some(wind) {
     any target: Entry {
       field.is_legal(ball, target) and field.land(ball, target, wind) == :over(goal)
     }
   }
+
+  // From a keeper's own area, it's always stronger than any breeze.
+  claim if result is some(wind) and goal.opposite().has_in_area(ball) { is_gale(wind) }
 
   targets = field.kicks_toward(goal, ball)
   if targets.is_empty() { return none }
