@@ -86,6 +86,39 @@ pub fn kicks_toward(end: End, ball: Entry) -> List<Entry> {
   targets
 }
 
+// One legal kick from each word. The build stops if words.txt has a word with none.
+type WaysOut = List<Entry> where it.size == dictionary.size and are_all_legal(it)
+
+const ways_out: WaysOut = List.filled_by(dictionary.size, ball => nearest_kick(ball))
+
+fn are_all_legal(targets: [Entry]) -> Bool {
+  require targets.size == dictionary.size
+  claim result == every ball, target in targets { is_legal(ball, target) }
+
+  for ball, target in targets {
+    if find_foul(ball, target) is not none { return false }
+  }
+
+  true
+}
+
+fn nearest_kick(ball: Entry) -> Entry {
+  for distance in 1..=range {
+    for end in End.all {
+      target = Entry.of(ball + end.step * distance) else continue
+      if find_foul(ball, target) is none { return target }
+    }
+  }
+
+  panic("no kick can leave {dictionary.word(ball)}")
+}
+
+pub proof fn is_never_stuck(ball: Entry) {
+  claim any target: Entry { is_legal(ball, target) }
+
+  prove is_legal(ball, ways_out[ball])
+}
+
 pub type Landing = on(Entry) | over(End)
 
 // The wind gets behind every kick, so it carries a back pass farther back.

@@ -19,6 +19,7 @@ pub type Game {
   rng: Rng,
 }
   claim if @rival_word is some(target) { field.is_legal(@turn.ball, target) }
+  claim (@rival_word is not none) == (@turn.team == :away)
 
 pub type OutOfTurn {}
 

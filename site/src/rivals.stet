@@ -18,8 +18,7 @@ const gale_shortlist = 120
 
 // Thinks of a few words at random, and takes a goal if there's one among them, or else a pass.
 pub fn Rival.choose(self, turn: Turn, edit rng: Rng) -> Entry? {
-  claim if result is some(target) { field.is_legal(turn.ball, target) }
-  claim (result is none) == every target: Entry { not field.is_legal(turn.ball, target) }
+  claim result is some(target) and field.is_legal(turn.ball, target)
 
   // They only pass back if no word goes forward.
   claim every forward: Entry {
@@ -28,6 +27,7 @@ pub fn Rival.choose(self, turn: Turn, edit rng: Rng) -> Entry? {
     }
   }
 
+  proof field.is_never_stuck(turn.ball)
   ideas = rng.sample(shortlist(turn), @ideas)
   if ideas.first_where(idea => turn.outcome_of(idea) == :goal) is some(shot) { return shot }
 
