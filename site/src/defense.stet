@@ -11,7 +11,13 @@ pub fn Stretch.between(a: Entry, b: Entry) -> Stretch {
 }
 
 pub fn Stretch.entries(self) -> List<Entry> { List.filled_by(@size(), i => @first + i) }
-pub fn Stretch.has(self, entry: Entry) -> Bool { @first <= entry <= @last }
+
+pub fn Stretch.has(self, entry: Entry) -> Bool {
+  claim result == any guarded in @first..=@last { guarded == entry }
+
+  @first <= entry <= @last
+}
+
 pub fn Stretch.size(self) -> Int { @last - @first + 1 }
 pub fn Stretch.middle(self) -> Entry { (@first + @last) / 2 }
 
@@ -32,6 +38,8 @@ pub type Role = keeper | back | captain | front
 pub data Defense { keeper: Stretch, back: Stretch, captain: Stretch, front: Stretch }
 
 pub fn Defense.stretch(self, role: Role) -> Stretch {
+  claim result == [@keeper, @back, @captain, @front][Int(role)]
+
   match role {
     :keeper => @keeper
     :back => @back
@@ -61,6 +69,15 @@ const beat = field.range / 3
 
 // Spreads a team out in front of `goal`, allowing for the wind.
 pub fn line_up(goal: End, ball: Entry, wind: Wind, cover: Cover, edit rng: Rng) -> Defense {
+  claim result.keeper.has(if goal == :a { 0 } else { dictionary.size - 1 })
+
+  // No two of them guard the same word.
+  claim every role: Role {
+    every other: Role {
+      role == other or are_apart(result.stretch(role), result.stretch(other))
+    }
+  }
+
   keeper_reach = rng.between(180, 320)
   deepest = max(keeper_reach, goal.depth_of(ball) - wind - field.range)
   width = beat * cover / 100
@@ -71,6 +88,8 @@ pub fn line_up(goal: End, ball: Entry, wind: Wind, cover: Cover, edit rng: Rng) 
     front: stretch_at(goal, deepest + 2 * beat + rng.below(beat - width), width),
   }
 }
+
+pub spec fn are_apart(a: Stretch, b: Stretch) -> Bool { a.last < b.first or b.last < a.first }
 
 fn stretch_at(goal: End, depth: Entry, width: Int) -> Stretch {
   Stretch.between(goal.entry_at(depth), goal.entry_at(depth + width - 1))

@@ -37,7 +37,11 @@ pub fn Game.is_at_break(self) -> Bool {
   not @plays.is_empty() and @period() != @fixture.format.period(@plays.size - 1)
 }
 
-pub fn Game.is_turn_of(self, team: Team) -> Bool { @period() != :over and @turn.team == team }
+pub fn Game.is_turn_of(self, team: Team) -> Bool {
+  claim result == (@plays.size < @fixture.format.length() and @turn.team == team)
+
+  @period() != :over and @turn.team == team
+}
 
 pub fn goals(plays: [Play], team: Team) -> Int { plays.count(play => play.scorer() == team) }
 
@@ -71,6 +75,9 @@ pub fn Game.kick(edit self, target: Entry) {
 pub fn Game.give_up(edit self) {
   claim succeeds == old @is_turn_of(:home)
   claim if succeeds { @follows(old self) } else { identical(self, old self) }
+  claim if succeeds {
+    @plays[old @plays.size].turn == old @turn and @plays[old @plays.size].target is none
+  }
 
   if not @is_turn_of(:home) { fail OutOfTurn {} }
   @record(@turn.give_up())
@@ -100,12 +107,13 @@ fn choose_for_rival(fixture: Fixture, turn: Turn, edit rng: Rng) -> Entry? {
   if turn.team == :away { fixture.rival.choose(turn, edit rng) } else { none }
 }
 
-// There's one more play than `before`, and the earlier ones stand. Every defender has moved since
-// it, and unless play has been restarted, the ball is where it came down.
+// It's the same match with one more play than `before`, and the earlier ones stand. Every defender
+// has moved since it, and unless play has been restarted, the ball is where it came down.
 spec fn Game.follows(self, before: Game) -> Bool {
   kicks = before.plays.size
   play = @plays.get(kicks) else return false
   @plays == before.plays + [play]
+    and @fixture == before.fixture
     and defense.have_all_moved(play.turn.defense, @turn.defense)
     and (referee.is_restart(@fixture.format, kicks + 1) or referee.carries_on(play, @turn))
 }

@@ -7,6 +7,8 @@ import ./field { End, Wind }
 pub type Team = home | away
 
 pub fn Team.other(self) -> Team {
+  claim result != self
+
   if self == :home { :away } else { :home }
 }
 
@@ -30,6 +32,14 @@ pub fn Turn.receiver(self) -> Role {
 }
 
 pub fn Turn.with_captain_at(self, post: Entry) -> Turn {
+  // The ball, the wind and the other defenders stay as they were.
+  claim result == Turn { ..self, defense: Defense { ..@defense, captain: result.defense.captain } }
+
+  // He covers the place that he's sent to, and no more grass than before.
+  claim result.defense.captain.has(post)
+  claim result.defense.captain.size() == @defense.captain.size()
+  claim if post == @defense.captain.middle() { result == self }
+
   Turn { ..self, defense: Defense { ..@defense, captain: @defense.captain.moved_to(post) } }
 }
 
@@ -69,9 +79,19 @@ pub fn Turn.kick(self, target: Entry) -> Play {
   Play { turn: self, target }
 }
 
-pub fn Turn.give_up(self) -> Play { Play { turn: self, target: none } }
+pub fn Turn.give_up(self) -> Play {
+  claim result.turn == self and result.target is none
+
+  Play { turn: self, target: none }
+}
 
 pub fn Play.outcome(self) -> Outcome {
+  claim if @target is some(target) {
+    result == @turn.outcome_of(target)
+  } else {
+    result == :given_up
+  }
+
   if @target is some(target) { @turn.outcome_of(target) } else { :given_up }
 }
 
