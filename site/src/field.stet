@@ -26,13 +26,19 @@ pub fn End.opposite(self) -> End {
 
 // How many entries lie between this one and the goal line.
 pub fn End.depth_of(self, entry: Entry) -> Entry {
+  claim entry + @step * result == if self == :a { 0 } else { dictionary.size - 1 }
+
   if self == :a { entry } else { dictionary.size - 1 - entry }
 }
 
 // Counting from the goal line undoes itself, so this is also the inverse of `depth_of`.
 pub fn End.entry_at(self, depth: Entry) -> Entry { @depth_of(depth) }
 
-pub fn End.has_in_area(self, entry: Entry) -> Bool { @depth_of(entry) < penalty_area }
+pub fn End.has_in_area(self, entry: Entry) -> Bool {
+  claim result == if self == :a { entry < 1_200 } else { entry >= dictionary.size - 1_200 }
+
+  @depth_of(entry) < penalty_area
+}
 
 pub type Foul = same_word | out_of_range | too_few_letters
 

@@ -20,10 +20,14 @@ pub type Game {
 }
   claim if @rival_word is some(target) { field.is_legal(@turn.ball, target) }
   claim (@rival_word is not none) == (@turn.team == :away)
+  claim referee.is_on_schedule(@fixture.format, @plays.size, @turn)
+  claim @plays.size <= @fixture.format.length()
 
 pub type OutOfTurn {}
 
 pub fn Game.new(fixture: Fixture) -> Game {
+  claim result.fixture == fixture and result.plays.is_empty()
+
   var rng = random.new(fixture.seed)
   turn = referee.first_turn(fixture, edit rng)
   rival_word = choose_for_rival(fixture, turn, edit rng)
@@ -98,6 +102,8 @@ pub fn Game.defend(edit self, post: Entry) {
 }
 
 fn Game.record(edit self, take play: Play) {
+  proved require @period() != :over
+
   @turn = referee.next_turn(@fixture, @plays.size + 1, play, edit @rng)
   @rival_word = choose_for_rival(@fixture, @turn, edit @rng)
   @plays.push(play)

@@ -1,6 +1,6 @@
 // Sets up each turn: who has the ball and where, the wind, and the defenders.
 import random { Rng }
-import ./defense { Role }
+import ./defense { Role, Stretch }
 import ./dictionary { Entry }
 import ./letters
 import ./fixture { Fixture }
@@ -16,6 +16,8 @@ const home_cover = 30
 const cover_a_pass = 12
 
 pub fn first_turn(fixture: Fixture, edit rng: Rng) -> Turn {
+  claim is_on_schedule(fixture.format, 0, result)
+
   announce(
     fixture,
     0,
@@ -26,8 +28,10 @@ pub fn first_turn(fixture: Fixture, edit rng: Rng) -> Turn {
 
 // Sets up the turn that follows `kicks` others, of which `last` was the last.
 pub fn next_turn(fixture: Fixture, kicks: Size, last: Play, edit rng: Rng) -> Turn {
+  proved require kicks > 0
   claim defense.have_all_moved(last.turn.defense, result.defense)
   claim is_restart(fixture.format, kicks) or carries_on(last, result)
+  claim is_on_schedule(fixture.format, kicks, result)
 
   possession = set_piece(fixture.format, kicks, edit rng) else play_on(last, edit rng)
   turn = announce(fixture, kicks, possession, edit rng)
@@ -39,16 +43,33 @@ pub spec fn is_restart(format: Format, kicks: Int) -> Bool {
   kicks == format.open_kicks / 2 or kicks >= format.open_kicks
 }
 
-// The ball is kicked from where it came to rest, by the team that won it.
+// The ball is kicked from where it came to rest, by the team that won it. After a goal, the team
+// that let it in kicks off.
 pub spec fn carries_on(last: Play, next: Turn) -> Bool {
   match last.outcome() {
     :passed(entry) => next.ball == entry and next.team == last.turn.team
     :caught(entry, _) => next.ball == entry and next.team != last.turn.team
     :given_up => next.ball == last.turn.ball and next.team != last.turn.team
-    :goal => next.team != last.turn.team
-    :own_goal => next.team == last.turn.team
+    :goal => is_kickoff(next, last.turn.team.other())
+    :own_goal => is_kickoff(next, last.turn.team)
   }
 }
+
+pub spec fn is_kickoff(turn: Turn, team: Team) -> Bool {
+  turn.team == team and is_near_middle(turn.ball)
+}
+
+// What the schedule says of the turn that follows `kicks` others.
+pub spec fn is_on_schedule(format: Format, kicks: Size, turn: Turn) -> Bool {
+  turn.goal == format.goal_for(turn.team, kicks) and match format.period(kicks) {
+    :first_half => kicks != 0 or is_kickoff(turn, :home)
+    :second_half => kicks != 15 or is_kickoff(turn, :away)
+    :gale => turn.team == format.gale_kicker(kicks)
+    :over => true
+  }
+}
+
+pub fn is_near_middle(entry: Entry) -> Bool { (entry - dictionary.size / 2).abs() < 80 }
 
 fn set_piece(format: Format, kicks: Size, edit rng: Rng) -> Possession? {
   if format.period(kicks) == :gale {
@@ -76,8 +97,29 @@ fn play_on(last: Play, edit rng: Rng) -> Possession {
   }
 }
 
+// The build stops if a kickoff could be taken far from the middle of the field.
+type CenterCircle = Stretch where keeps_kickoffs_central(it)
+
+const center_circle: CenterCircle = Stretch {
+  first: dictionary.size / 2 - 40,
+  last: dictionary.size / 2 + 40,
+}
+
+fn keeps_kickoffs_central(starts: Stretch) -> Bool {
+  claim result
+    == every start in starts.first..=starts.last { is_near_middle(good_word_near(start)) }
+
+  for start in starts.first..=starts.last {
+    if not is_near_middle(good_word_near(start)) { return false }
+  }
+
+  true
+}
+
 fn kickoff(team: Team, edit rng: Rng) -> Possession {
-  Possession { team, ball: good_word_near(dictionary.size / 2 + rng.between(-40, 40)) }
+  claim is_near_middle(result.ball)
+
+  Possession { team, ball: good_word_near(rng.between(center_circle.first, center_circle.last)) }
 }
 
 // Play restarts from a word with plenty of letters to choose from.

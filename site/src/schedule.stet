@@ -15,6 +15,11 @@ const minutes_a_kick = 3
 pub fn Format.length(self) -> Int { @open_kicks + @gale_kicks }
 
 pub fn Format.period(self, kicks: Size) -> Period {
+  // A full match has two halves of fifteen kicks and two gales, and a shootout has ten gales.
+  claim (result == :first_half) == (self == :full and kicks < 15)
+  claim (result == :second_half) == (self == :full and 15 <= kicks < 30)
+  claim (result == :over) == (kicks >= if self == :full { 32 } else { 10 })
+
   if kicks < @open_kicks / 2 { return :first_half }
   if kicks < @open_kicks { return :second_half }
   if kicks < @length() { :gale } else { :over }
@@ -22,11 +27,23 @@ pub fn Format.period(self, kicks: Size) -> Period {
 
 // The teams change ends at half time.
 pub fn Format.goal_for(self, team: Team, kicks: Size) -> End {
+  spec is_after_half_time = self == :full and kicks >= 15
+  claim if team == :home {
+    result == if is_after_half_time { End.a } else { End.z }
+  }
+
+  claim if team == :away {
+    result == if is_after_half_time { End.z } else { End.a }
+  }
+
   have_changed_ends = @open_kicks > 0 and kicks >= @open_kicks / 2
   if (team == :home) != have_changed_ends { :z } else { :a }
 }
 
 pub fn Format.gale_kicker(self, kicks: Size) -> Team {
+  // The keepers take turns. The player has a full match's last kick, and a shootout's first.
+  claim (result == :home) == (kicks % 2 == if self == :full { 1 } else { 0 })
+
   if (kicks - @open_kicks) % 2 == 0 { @first_in_gale } else { @first_in_gale.other() }
 }
 
