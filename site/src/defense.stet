@@ -69,7 +69,7 @@ const beat = field.range / 3
 
 // Spreads a team out in front of `goal`, allowing for the wind.
 pub fn line_up(goal: End, ball: Entry, wind: Wind, cover: Cover, edit rng: Rng) -> Defense {
-  claim result.keeper.has(if goal == :a { 0 } else { dictionary.size - 1 })
+  claim result.keeper.has(goal.entry_at(0)) and result.keeper.size() <= 320
 
   // No two of them guard the same word.
   claim every role: Role {

@@ -92,10 +92,27 @@ pub fn kicks_toward(end: End, ball: Entry) -> List<Entry> {
   targets
 }
 
+// The checks that the build makes use this, since listing every kick from every word is slow.
+pub fn nearest_kick(end: End, ball: Entry) -> Entry? {
+  claim if result is some(target) { is_kick_toward(end, ball, target) }
+
+  for distance in 1..=range {
+    target = try Entry.of(ball + end.step * distance)
+    if find_foul(ball, target) is none { return target }
+  }
+
+  none
+}
+
 // One legal kick from each word. The build stops if words.txt has a word with none.
 type WaysOut = List<Entry> where it.size == dictionary.size and are_all_legal(it)
 
-const ways_out: WaysOut = List.filled_by(dictionary.size, ball => nearest_kick(ball))
+const ways_out: WaysOut = List.filled_by(
+  dictionary.size,
+  ball => nearest_kick(:z, ball)
+    else nearest_kick(:a, ball)
+    else panic("no kick can leave {dictionary.word(ball)}"),
+)
 
 fn are_all_legal(targets: [Entry]) -> Bool {
   require targets.size == dictionary.size
@@ -106,17 +123,6 @@ fn are_all_legal(targets: [Entry]) -> Bool {
   }
 
   true
-}
-
-fn nearest_kick(ball: Entry) -> Entry {
-  for distance in 1..=range {
-    for end in End.all {
-      target = Entry.of(ball + end.step * distance) else continue
-      if find_foul(ball, target) is none { return target }
-    }
-  }
-
-  panic("no kick can leave {dictionary.word(ball)}")
 }
 
 pub proof fn is_never_stuck(ball: Entry) {
@@ -137,4 +143,10 @@ pub fn land(ball: Entry, target: Entry, wind: Wind) -> Landing {
 
   heading: End = if target > ball { :z } else { :a }
   if Entry.of(target + heading.step * wind) is some(entry) { :on(entry) } else { :over(heading) }
+}
+
+pub spec fn can_score(goal: End, ball: Entry, wind: Wind) -> Bool {
+  any target: Entry {
+    is_legal(ball, target) and land(ball, target, wind) == :over(goal)
+  }
 }

@@ -20,7 +20,7 @@ pub type Game {
 }
   claim if @rival_word is some(target) { field.is_legal(@turn.ball, target) }
   claim (@rival_word is not none) == (@turn.team == :away)
-  claim referee.is_on_schedule(@fixture.format, @plays.size, @turn)
+  claim referee.is_on_schedule(@fixture.format, @plays.size, @turn) and referee.is_sound(@turn)
   claim @plays.size <= @fixture.format.length()
 
 pub type OutOfTurn {}
@@ -103,6 +103,8 @@ pub fn Game.defend(edit self, post: Entry) {
 
 fn Game.record(edit self, take play: Play) {
   proved require @period() != :over
+  proved require referee.is_on_schedule(@fixture.format, @plays.size, play.turn)
+    and referee.is_sound(play.turn)
 
   @turn = referee.next_turn(@fixture, @plays.size + 1, play, edit @rng)
   @rival_word = choose_for_rival(@fixture, @turn, edit @rng)

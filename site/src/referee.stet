@@ -2,6 +2,7 @@
 import random { Rng }
 import ./defense { Role, Stretch }
 import ./dictionary { Entry }
+import ./field { End }
 import ./letters
 import ./fixture { Fixture }
 import ./schedule { Format }
@@ -16,7 +17,7 @@ const home_cover = 30
 const cover_a_pass = 12
 
 pub fn first_turn(fixture: Fixture, edit rng: Rng) -> Turn {
-  claim is_on_schedule(fixture.format, 0, result)
+  claim is_on_schedule(fixture.format, 0, result) and is_sound(result)
 
   announce(
     fixture,
@@ -32,6 +33,9 @@ pub fn next_turn(fixture: Fixture, kicks: Size, last: Play, edit rng: Rng) -> Tu
   claim defense.have_all_moved(last.turn.defense, result.defense)
   claim is_restart(fixture.format, kicks) or carries_on(last, result)
   claim is_on_schedule(fixture.format, kicks, result)
+  claim if is_on_schedule(fixture.format, kicks - 1, last.turn) and is_sound(last.turn) {
+    is_sound(result)
+  }
 
   possession = set_piece(fixture.format, kicks, edit rng) else play_on(last, edit rng)
   turn = announce(fixture, kicks, possession, edit rng)
@@ -64,18 +68,56 @@ pub spec fn is_on_schedule(format: Format, kicks: Size, turn: Turn) -> Bool {
   turn.goal == format.goal_for(turn.team, kicks) and match format.period(kicks) {
     :first_half => kicks != 0 or is_kickoff(turn, :home)
     :second_half => kicks != 15 or is_kickoff(turn, :away)
-    :gale => turn.team == format.gale_kicker(kicks)
+    :gale => turn.team == format.gale_kicker(kicks) and weather.is_gale(turn.wind)
     :over => true
   }
 }
 
+// The defending keeper is on his line and inside his area. The other one kicks just when the ball
+// is in his own area, and nobody else has a gale. A gale has a legal word that scores.
+pub spec fn is_sound(turn: Turn) -> Bool {
+  turn.defense.keeper.has(turn.goal.entry_at(0))
+    and turn.defense.keeper.size() <= field.penalty_area
+    and (turn.kicker == :keeper) == turn.goal.opposite().has_in_area(turn.ball)
+    and if weather.is_gale(turn.wind) {
+      turn.kicker == :keeper and field.can_score(turn.goal, turn.ball, turn.wind)
+    }
+}
+
 pub fn is_near_middle(entry: Entry) -> Bool { (entry - dictionary.size / 2).abs() < 80 }
 
+// How far from his own line a keeper starts a closing gale. The build stops if that could put him
+// outside his area, or on a word like "ajar" that has no kick forward.
+type GaleDepths = Stretch where suit_gales(:a, it) and suit_gales(:z, it)
+
+const gale_depths: GaleDepths = Stretch { first: 100, last: 900 }
+
+fn suit_gales(goal: End, depths: Stretch) -> Bool {
+  claim result
+    == every depth in depths.first..=depths.last { suits_gale(goal, gale_spot(goal, depth)) }
+
+  for depth in depths.first..=depths.last {
+    if not suits_gale(goal, gale_spot(goal, depth)) { return false }
+  }
+
+  true
+}
+
+fn suits_gale(goal: End, ball: Entry) -> Bool {
+  goal.opposite().has_in_area(ball) and field.nearest_kick(goal, ball) is not none
+}
+
+fn gale_spot(goal: End, depth: Entry) -> Entry { good_word_near(goal.opposite().entry_at(depth)) }
+
 fn set_piece(format: Format, kicks: Size, edit rng: Rng) -> Possession? {
+  claim if format.period(kicks) == :gale {
+    result is some(gale) and suits_gale(format.goal_for(gale.team, kicks), gale.ball)
+  }
+
   if format.period(kicks) == :gale {
     team = format.gale_kicker(kicks)
-    own_goal = format.goal_for(team.other(), kicks)
-    return Possession { team, ball: good_word_near(own_goal.entry_at(rng.between(100, 900))) }
+    depth = rng.between(gale_depths.first, gale_depths.last)
+    return Possession { team, ball: gale_spot(format.goal_for(team, kicks), depth) }
   }
 
   if kicks == format.open_kicks / 2 { kickoff(:away, edit rng) } else { none }

@@ -16,11 +16,7 @@ pub fn breeze(edit rng: Rng) -> Wind {
 // A wind that carries just the few longest kicks over the line. It's none if no word goes forward.
 pub fn gale(goal: End, ball: Entry, edit rng: Rng) -> Wind? {
   claim (result is none) == every target: Entry { not field.is_kick_toward(goal, ball, target) }
-  claim if result is some(wind) {
-    any target: Entry {
-      field.is_legal(ball, target) and field.land(ball, target, wind) == :over(goal)
-    }
-  }
+  claim if result is some(wind) { field.can_score(goal, ball, wind) }
 
   // From a keeper's own area, it's always stronger than any breeze.
   claim if result is some(wind) and goal.opposite().has_in_area(ball) { is_gale(wind) }
