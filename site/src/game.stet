@@ -117,7 +117,7 @@ fn choose_for_rival(fixture: Fixture, turn: Turn, edit rng: Rng) -> Entry? {
 
 // It's the same match with one more play than `before`, and the earlier ones stand. Every defender
 // has moved since it, and unless play has been restarted, the ball is where it came down.
-spec fn Game.follows(self, before: Game) -> Bool {
+pub spec fn Game.follows(self, before: Game) -> Bool {
   kicks = before.plays.size
   play = @plays.get(kicks) else return false
   @plays == before.plays + [play]

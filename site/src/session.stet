@@ -3,26 +3,21 @@ import router
 import ./aim
 import ./coach
 import ./dictionary { Entry }
-import ./game { Game, Move }
+import ./game { Game }
 import ./fixture { Fixture }
 import ./report
 import ./rivals { Rival }
 import ./saved
 import ./schedule { Format }
 import ./sound
-import ./turn { Play, Team }
+import ./stage { Stage }
+import ./turn { Team }
 import ./weather
 
 pub var is_playing = false
 
 // This stands idle until a match is started.
-pub var current = Game(Fixture { format: :full, rival: :pocket, seed: 1 })
-
-// Every move so far, which is what gets saved.
-var moves: List<Move> = []
-
-// Play stops at the end of each period.
-pub var is_stopped = false
+var on_show = Stage(Game(Fixture { format: :full, rival: :pocket, seed: 1 }), [])
 
 pub var typed = ""
 pub var has_tried = false  // Whether Kick has been pressed on what's typed.
@@ -30,35 +25,34 @@ pub var has_tried = false  // Whether Kick has been pressed on what's typed.
 // The kicks on which the coach was asked, each given by how many came before it.
 var coached: List<Int> = []
 
-// Where the player has sent the captain during this turn of the rivals'.
-var post: Entry? = none
-
-// The play that's being shown. `current` stays as it was before it, until the showing is over.
-pub var showing: Play? = none
+// How far the play that's being shown has got.
 pub var progress = 0.0
+
+// While a play is being shown, `current` and `turn` stay as they were before it.
+pub live current = @on_show.game
+pub live turn = @on_show.turn()
+pub live showing = @on_show.showing()
+pub live is_stopped = @on_show.is_stopped
+pub live captain_post = @on_show.captain_post()
+pub live typed_aim = @on_show.preview(@typed)
 
 pub live landed = if @progress == 1.0 { @showing } else { none }
 pub live plays = if @landed is some(play) { @current.plays + [play] } else { @current.plays }
-pub live captain_post = @post else @current.turn.defense.captain.middle()
-
-pub live turn = if @post is some(entry) {
-  @current.turn.with_captain_at(entry)
-} else {
-  @current.turn
-}
-
 pub live is_coached = @coached.has(@current.plays.size)
 pub live coach_calls_left = coach.calls_a_match - @coached.size
-pub live typed_aim = aim.assess(@current.turn, @typed)
+
+// Stage proves these. They're here to catch a value above that's taken from somewhere else.
+tested claim if @showing is some(play) { play.turn == @turn }
+tested claim @typed_aim == aim.assess(@turn, @typed)
 
 pub fn start(fixture: Fixture) {
   // A challenge that stayed in the address would be offered again after a reload.
   if router.query("match") is not none { router.replace("?") }
 
-  begin_turn(Game(fixture))
+  @on_show = Stage(Game(fixture), [])
+  clear_turn()
   @is_playing = true
   @coached = []
-  @moves = []
   save()
 }
 
@@ -67,42 +61,38 @@ pub fn start_new(format: Format, rival: Rival) {
 }
 
 pub fn leave() {
-  make.stop()
+  show.stop()
   @is_playing = false
   saved.keep(saved.Match {})
 }
 
 fn save() {
-  saved.keep(saved.Match { code: @current.fixture.code(), moves: @moves, coached: @coached })
+  saved.keep(saved.Match {
+    code: @current.fixture.code(),
+    moves: @on_show.moves,
+    coached: @coached,
+  })
 }
 
 // Picks the match up again after a reload, unless the address is a challenge to another.
 task resume {
   if router.query("match") is not none { return }
   last = copy saved.last_match
-  begin_turn(last.replay() else return)
-  @moves = last.moves
+  @on_show = Stage(last.replay() else return, last.moves)
   @coached = last.coached
   @is_playing = true
 }
 
-pub fn can_move(team: Team) -> Bool {
-  @current.is_turn_of(team) and @showing is none and not @is_stopped
-}
-
-// No defender can stop one of the closing gales.
-pub fn can_steer() -> Bool { can_move(:away) and @current.period() != :gale }
-
-pub fn play_on() { @is_stopped = false }
+pub fn can_move(team: Team) -> Bool { @on_show.can_move(team) }
+pub fn can_steer() -> Bool { @on_show.can_steer() }
+pub fn play_on() { @on_show.play_on() }
 
 pub fn set_typed(text: Str) {
   @typed = text
   @has_tried = false
 }
 
-pub fn send_captain(entry: Entry) {
-  if can_steer() { @post = entry }
-}
+pub fn send_captain(entry: Entry) { @on_show.send_captain(entry) }
 
 pub fn ask_coach() {
   if can_move(:home) and @coach_calls_left > 0 and not @is_coached {
@@ -112,28 +102,30 @@ pub fn ask_coach() {
 }
 
 pub fn kick() {
-  if @typed_aim is :legal(target, _) { make(:kick(target)) } else { @has_tried = true }
+  if @on_show.kick(@typed) { show() } else { @has_tried = true }
 }
 
-pub fn give_up() { make(:give_up) }
+pub fn give_up() {
+  if @on_show.give_up() { show() }
+}
 
-pub fn defend() { make(:defend(@captain_post)) }
+pub fn defend() {
+  if @on_show.defend() { show() }
+}
 
-action make(move: Move) {
+// Plays out the move that has just been made.
+action show() {
   skip if running
 
-  var next = copy @current
-  next.make(move) catch _ { panic("the page offered a move that the rules refuse") }
+  play = @showing else panic("no move has been made")
 
   // The move is saved before it's shown, so that a reload can't take it back.
-  @moves.push(move)
   save()
+  next = @on_show.latest()
   if next.period() == :over {
     saved.add_result(next.fixture.rival, report.of(next.plays).result)
   }
 
-  play = next.plays.last() else return
-  @showing = play
   if play.target is not none {
     await fly(if weather.is_gale(play.turn.wind) { 4s } else { 2.2s })
   }
@@ -141,8 +133,9 @@ action make(move: Move) {
   @progress = 1.0
   sound.landing(play)
   await sleep(if play.outcome() is :passed(_) { 400ms } else { 1.6s })
-  if next.is_at_break() { sound.whistle() }
-  begin_turn(next)
+  @on_show.move_on()
+  clear_turn()
+  if @is_stopped { sound.whistle() }
 }
 
 fn fly(time: Duration) {
@@ -157,11 +150,7 @@ fn fly(time: Duration) {
   }
 }
 
-fn begin_turn(take next: Game) {
-  @is_stopped = next.is_at_break()
-  @current = next
-  @showing = none
+fn clear_turn() {
   @progress = 0.0
-  @post = none
   set_typed("")
 }
