@@ -6,6 +6,8 @@ pub data Fixture { format: Format, rival: Rival, seed: u32 }
 
 pub fn Fixture.code(self) -> Text { "{@format.name}-{@rival.name}-{@seed}" }
 
+pub proof fn code_reads_back(fixture: Fixture) { claim from_code(fixture.code()) == fixture }
+
 pub fn from_code(code: Str) -> Fixture? {
   [format, rival, seed] = code.split('-').list() else return none
   Fixture {

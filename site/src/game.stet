@@ -60,6 +60,34 @@ pub fn Game.make(edit self, move: Move) {
   }
 }
 
+// The match that these moves lead to, or none if the rules refuse one of them.
+pub spec fn played(fixture: Fixture, moves: [Move]) -> Game? {
+  claim if result is some(game) { game.fixture == fixture and game.plays.size == moves.size }
+
+  last = moves.last() else return Game(fixture)
+  after(try played(fixture, moves[..moves.size - 1]), last)
+}
+
+// A claim can't call `make`, which edits its match, so it calls this.
+pub fn after(game: Game, move: Move) -> Game? {
+  var next = copy game
+  next.make(move) catch _ { return none }
+  next
+}
+
+pub fn replay(fixture: Fixture, moves: [Move]) -> Game? {
+  claim identical(result, played(fixture, moves))
+
+  var game: Game? = Game(fixture)
+  for at, move in moves {
+    invariant identical(game, played(fixture, moves[..at]))
+
+    if game is some(before) { game = after(before, move) }
+  }
+
+  game
+}
+
 // The player's kick.
 pub fn Game.kick(edit self, target: Entry) {
   claim succeeds == old (@is_turn_of(:home) and field.is_legal(@turn.ball, target))

@@ -2,22 +2,16 @@
 import json { Json }
 import storage
 import ./fixture
-import ./game { Game, Move }
+import ./game { Move }
 import ./report { Result }
 import ./rivals { Rival }
+import ./stage { Stage }
 
 // A match is kept as its moves and is played again from them, so a save can't get round the rules.
 pub data Match { code: Text = "", moves: List<Move> = [], coached: List<Int> = [] }
 Match is Json
 
-pub fn Match.replay(self) -> Game? {
-  var replayed = Game(try fixture.from_code(@code))
-  for move in @moves {
-    replayed.make(move) catch _ { return none }
-  }
-
-  replayed
-}
+pub fn Match.replay(self) -> Stage? { stage.resume(try fixture.from_code(@code), @moves) }
 
 pub data Record { won: Size = 0, drawn: Size = 0, lost: Size = 0 }
 Record is Json

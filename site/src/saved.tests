@@ -1,5 +1,5 @@
 import test_tabs { css, open_tab }
-import ./playing { ball_word, kick, open_match, stand_still, text_of }
+import ./playing { ball_word, kick, open_match, settle, stand_still, text_of }
 
 with test_tabs
 
@@ -65,4 +65,33 @@ test "a match that's started in place of a challenge is kept too" {
   tab.click("Full match")
   tab.reload()
   expect text_of(tab, ".clock") == "3′"
+}
+
+test "a reload after any kick of a match changes nothing on the screen" {
+  set_time_limit(120s)
+  tab = open_match("shootout-pocket-3")
+  for _ in 0..10 {
+    stand_still(tab, 1)
+    before = tab.screen()
+    tab.reload()
+    expect tab.screen() == before
+  }
+}
+
+test "two tabs that finish at the same moment both count their results" {
+  set_time_limit(120s)
+  tabs = [open_match("shootout-pocket-3"), open_match("shootout-pocket-5")]
+  for kicks in 0..10 {
+    for tab in tabs {
+      tab.click(if kicks % 2 == 0 { "Give up the ball" } else { "Let them kick" })
+    }
+
+    settle()
+  }
+
+  expect tabs.map(tab => text_of(tab, ".curtain strong")) == ["You lose", "You lose"]
+  for tab in tabs {
+    tab.click("Choose another match")
+    expect text_of(tab, ".record") == "Won 0, drew 0, lost 2"
+  }
 }

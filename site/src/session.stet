@@ -3,7 +3,6 @@ import router
 import ./aim
 import ./coach
 import ./dictionary { Entry }
-import ./game { Game }
 import ./fixture { Fixture }
 import ./report
 import ./rivals { Rival }
@@ -17,7 +16,7 @@ import ./weather
 pub var is_playing = false
 
 // This stands idle until a match is started.
-var on_show = Stage(Game(Fixture { format: :full, rival: :pocket, seed: 1 }), [])
+var on_show = Stage(Fixture { format: :full, rival: :pocket, seed: 1 })
 
 pub var typed = ""
 pub var has_tried = false  // Whether Kick has been pressed on what's typed.
@@ -49,7 +48,7 @@ pub fn start(fixture: Fixture) {
   // A challenge that stayed in the address would be offered again after a reload.
   if router.query("match") is not none { router.replace("?") }
 
-  @on_show = Stage(Game(fixture), [])
+  @on_show = Stage(fixture)
   clear_turn()
   @is_playing = true
   @coached = []
@@ -78,7 +77,7 @@ fn save() {
 task resume {
   if router.query("match") is not none { return }
   last = copy saved.last_match
-  @on_show = Stage(last.replay() else return, last.moves)
+  @on_show = last.replay() else return
   @coached = last.coached
   @is_playing = true
 }

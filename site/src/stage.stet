@@ -4,6 +4,7 @@ import ./aim { Aim }
 import ./defense { Defense }
 import ./dictionary { Entry }
 import ./field
+import ./fixture { Fixture }
 import ./game { Game, Move }
 import ./turn { Play, Team, Turn }
 
@@ -14,6 +15,8 @@ pub type Stage {
   post: Entry? = none,  // Where the player has sent the captain during this turn of the rivals'.
   next: Game? = none,  // The match after the play that's being shown.
 }
+  // The moves that get saved lead to this very match, with any play that's still being shown.
+  claim identical(game.played(@game.fixture, @moves), some(@next else @game))
   // The player can't move the rivals' defenders.
   claim @post is none or @game.turn.team == :away
   // The play that's being shown was judged by the turn that's being shown.
@@ -21,12 +24,31 @@ pub type Stage {
     next.follows(@game) and next.plays[@game.plays.size].turn == posted(@game.turn, @post)
   }
 
-pub fn Stage.new(take game: Game, take moves: List<Move>) -> Stage {
-  claim identical(result.game, game) and result.turn() == game.turn and result.showing() is none
-  claim result.is_stopped == game.is_at_break()
+pub fn Stage.new(fixture: Fixture) -> Stage {
+  claim result.game.fixture == fixture and result.moves.is_empty() and result.is_fresh()
 
-  is_stopped = game.is_at_break()
-  Stage { game, moves, is_stopped }
+  Stage { game: Game(fixture), moves: [], is_stopped: false }
+}
+
+// Picks a match up from its moves. It's none if the rules refuse one of them.
+pub fn resume(fixture: Fixture, moves: [Move]) -> Stage? {
+  claim identical(result?.game, game.played(fixture, moves))
+  claim if result is some(stage) { stage.moves == moves and stage.is_fresh() }
+
+  resumed = try game.replay(fixture, moves)
+  Stage { is_stopped: resumed.is_at_break(), game: resumed, moves }
+}
+
+// Nothing is in the air, the captain is in line, and play has stopped if a period has just ended.
+spec fn Stage.is_fresh(self) -> Bool {
+  @showing() is none and @turn() == @game.turn and @is_stopped == @game.is_at_break()
+}
+
+// A reload brings back the match as it stood after the latest move, even if that was in the air.
+pub proof fn survives_a_reload(stage: Stage) {
+  claim if resume(stage.game.fixture, stage.moves) returns reloaded {
+    reloaded is some(again) and identical(again.game, stage.latest())
+  }
 }
 
 // The ball, the wind and the defenders that the page draws.
@@ -121,11 +143,10 @@ spec fn Stage.has_played(self, before: Stage) -> Bool {
 }
 
 fn Stage.make(edit self, move: Move) -> Bool {
+  proved require @next is none
   proved require if move is :defend(post) { post == @captain_post() }
 
-  var next = copy @game
-  next.make(move) catch _ { return false }
-  @next = next
+  @next = game.after(@game, move) else return false
   @moves.push(move)
   true
 }
@@ -133,11 +154,11 @@ fn Stage.make(edit self, move: Move) -> Bool {
 // Ends the showing of a play, and brings on the next turn.
 pub fn Stage.move_on(edit self) {
   claim identical(@game, old @latest()) and @showing() is none
-  claim if old @showing() is not none {
-    @turn() == @game.turn and @is_stopped == @game.is_at_break()
-  }
+  claim if old @showing() is not none { @is_fresh() }
 
-  if @next is some(next) { self = Stage(next, @moves) }
+  if @next is some(next) {
+    self = Stage { game: next, moves: @moves, is_stopped: next.is_at_break() }
+  }
 }
 
 pub fn Stage.play_on(edit self) {

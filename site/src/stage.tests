@@ -1,10 +1,7 @@
-import ./fixture { Fixture }
 import ./helpers { at }
 
 // It begins on "mingle", with a wind of 560.
-fn usual_match() -> Stage {
-  Stage(Game(Fixture { format: :full, rival: :pocket, seed: 1 }), [])
-}
+fn usual_match() -> Stage { Stage(Fixture { format: :full, rival: :pocket, seed: 1 }) }
 
 test "a kick's turn stays on show until the stage moves on, and nothing else can be played" {
   var stage = usual_match()
