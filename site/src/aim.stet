@@ -13,6 +13,7 @@ pub type Aim =
 pub fn tidy(typed: Str) -> Text { typed.trim().lower_ascii() }
 
 pub fn assess(turn: Turn, typed: Str) -> Aim {
+  claim never panics
   claim if result is :legal(target, outcome) {
     dictionary.word(target) == tidy(typed)
       and field.is_legal(turn.ball, target)

@@ -70,6 +70,7 @@ const beat = field.range / 3
 // Spreads a team out in front of `goal`, allowing for the wind.
 pub fn line_up(goal: End, ball: Entry, wind: Wind, cover: Cover, edit rng: Rng) -> Defense {
   claim result.keeper.has(goal.entry_at(0)) and result.keeper.size() <= 320
+  claim every role: Role { result.stretch(role).size() < 500 }
 
   // No two of them guard the same word.
   claim every role: Role {

@@ -21,11 +21,12 @@ pub type Game {
   claim if @rival_word is some(target) { field.is_legal(@turn.ball, target) }
   claim (@rival_word is not none) == (@turn.team == :away)
   claim referee.is_on_schedule(@fixture.format, @plays.size, @turn) and referee.is_sound(@turn)
-  claim @plays.size <= @fixture.format.length()
+  claim @turn.passes <= @plays.size <= @fixture.format.length()
 
 pub type OutOfTurn {}
 
 pub fn Game.new(fixture: Fixture) -> Game {
+  claim never panics
   claim result.fixture == fixture and result.plays.is_empty()
 
   var rng = random.new(fixture.seed)
@@ -70,6 +71,8 @@ pub spec fn played(fixture: Fixture, moves: [Move]) -> Game? {
 
 // A claim can't call `make`, which edits its match, so it calls this.
 pub fn after(game: Game, move: Move) -> Game? {
+  claim never panics
+
   var next = copy game
   next.make(move) catch _ { return none }
   next
@@ -130,7 +133,7 @@ pub fn Game.defend(edit self, post: Entry) {
 }
 
 fn Game.record(edit self, take play: Play) {
-  proved require @period() != :over
+  proved require @period() != :over and play.turn.passes <= @plays.size
   proved require referee.is_on_schedule(@fixture.format, @plays.size, play.turn)
     and referee.is_sound(play.turn)
 
