@@ -48,7 +48,11 @@ pub fn Game.is_turn_of(self, team: Team) -> Bool {
   @period() != :over and @turn.team == team
 }
 
-pub fn goals(plays: [Play], team: Team) -> Int { plays.count(play => play.scorer() == team) }
+pub fn goals(plays: [Play], team: Team) -> Int {
+  claim result == plays.count(play => play.scores_for(team))
+
+  plays.count(play => play.scorer() == team)
+}
 
 pub type Move = kick(Entry) | give_up | defend(post: Entry)
 pub Move is Json

@@ -1,4 +1,5 @@
 import ./helpers { at }
+import ./rivals { Rival }
 
 fn new_match(seed: u32 = 1) -> Game { Game(Fixture { format: :full, rival: :concise, seed }) }
 
@@ -70,4 +71,22 @@ test "the captain catches a pass if he's sent to where it comes down" {
   second_try.defend(landing)
   expect second_try.plays[1].outcome() == :caught(landing, :captain)
   expect second_try.is_turn_of(:home)
+}
+
+test "a shootout has the same turns, however it's played" (rival: Rival, seed: u32) {
+  fixture = Fixture { format: :shootout, rival, seed }
+  var keen = Game(fixture), idle = Game(fixture)
+  while keen.period() != :over {
+    expect keen.turn == idle.turn
+    if keen.is_turn_of(:home) {
+      keen.kick(field.kicks_toward(:z, keen.turn.ball).last() else panic("there's no kick"))
+      idle.give_up()
+    } else {
+      keen.defend(keen.turn.defense.captain.middle())
+      idle.defend(idle.turn.defense.captain.middle())
+    }
+  }
+
+  expect goals(keen.plays, :home) == 5 and goals(idle.plays, :home) == 0
+  expect goals(keen.plays, :away) == goals(idle.plays, :away)
 }

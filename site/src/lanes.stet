@@ -77,7 +77,7 @@ pub fn Opening.landings(self, turn: Turn) -> Stretch? {
 }
 
 // A legal kick toward the goal that would score, or land in the open.
-spec fn gets_through(turn: Turn, target: Entry) -> Bool {
+pub spec fn gets_through(turn: Turn, target: Entry) -> Bool {
   field.is_legal(turn.ball, target)
     and (target > turn.ball) == (turn.goal == :z)
     and turn.outcome_of(target) is :goal | :passed(_)
@@ -118,6 +118,11 @@ pub fn openings(turn: Turn) -> List<Opening> {
     targets = range_list(opening.stretch.first, opening.stretch.last + 1)
     opening.words > 0
       and opening.words == targets.count(target => field.is_legal(turn.ball, target))
+  }
+
+  // It has a word to kick.
+  claim every opening in result {
+    any target in opening.stretch.first..=opening.stretch.last { field.is_legal(turn.ball, target) }
   }
 
   // Each word that's counted does what the opening says.

@@ -18,6 +18,11 @@ pub data Report {
 
 // The figures are the player's own.
 pub fn of(plays: [Play]) -> Report {
+  spec scored = plays.count(play => play.scores_for(:home))
+  spec conceded = plays.count(play => play.scores_for(:away))
+  claim (result.result == :won) == (scored > conceded)
+  claim (result.result == :lost) == (scored < conceded)
+
   lead = game.goals(plays, :home) - game.goals(plays, :away)
   own = plays.filter(play => play.turn.team == :home)
   Report {

@@ -95,13 +95,15 @@ pub fn Play.outcome(self) -> Outcome {
   if @target is some(target) { @turn.outcome_of(target) } else { :given_up }
 }
 
+// The ball crosses the line that `team` is attacking.
+pub spec fn Play.scores_for(self, team: Team) -> Bool {
+  attacked = if team == @turn.team { @turn.goal } else { @turn.goal.opposite() }
+  @target is some(target) and field.land(@turn.ball, target, @turn.wind) == :over(attacked)
+}
+
 pub fn Play.scorer(self) -> Team? {
   // Nobody is given a goal, or denied one, except by the ball crossing the line that they attack.
-  claim every team: Team {
-    attacked = if team == @turn.team { @turn.goal } else { @turn.goal.opposite() }
-    (result == team)
-      == (@target is some(target) and field.land(@turn.ball, target, @turn.wind) == :over(attacked))
-  }
+  claim every team: Team { (result == team) == @scores_for(team) }
 
   match @outcome() {
     :goal => @turn.team
