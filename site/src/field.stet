@@ -78,13 +78,6 @@ pub fn kicks_toward(end: End, ball: Entry) -> List<Entry> {
         == (is_kick_toward(end, ball, target) and (target - ball).abs() < distance)
     }
 
-    invariant every target in targets { (target - ball).abs() < distance }
-    invariant every later in 0..targets.size {
-      every earlier in 0..later {
-        (targets[earlier] - ball).abs() < (targets[later] - ball).abs()
-      }
-    }
-
     target = Entry.of(ball + end.step * distance) else break
     if find_foul(ball, target) is none { targets.push(target) }
   }

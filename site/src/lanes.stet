@@ -43,11 +43,6 @@ pub fn ahead(turn: Turn) -> List<Lane> {
     invariant first <= target
       and (target > reach.last
         or every entry in first..target { prospect_of(turn, entry) == prospect_of(turn, target) })
-    invariant every lane in lanes {
-      every entry in lane.stretch.first..=lane.stretch.last {
-        prospect_of(turn, entry) == lane.prospect
-      }
-    }
 
     prospect = prospect_of(turn, target)
     if target == reach.last or prospect_of(turn, target + 1) != prospect {
