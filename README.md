@@ -16,7 +16,8 @@ and SVG, written in Stet. Stet's pages are experimental, and this one has only b
 - **Defend by guessing.** The rivals choose their word first. Then you move your captain to where you
   think it will land, by dragging, with the arrow keys or by clicking a gap.
 - **Wait for a gale.** When the ball is in a keeper's own penalty area, half of the time there's a
-  wind that carries the few longest kicks the whole length of the field.
+  wind that carries the few longest kicks the whole length of the field. There's none if no word
+  goes forward, as from "ajar" toward Z or "wax" toward A.
 
 ### Reading the guide words
 
@@ -59,31 +60,63 @@ tab, and the browser keeps your results.
 These are proved, for calls that return:
 
 - **Both teams obey the same range and letter rules.** No kick by either team can be recorded unless
-  it's to another word, within 1,500 entries, that has three different letters of the ball's. On the
-  player's turn every such word is accepted, and a refused one changes nothing.
+  it's to another word, within 1,500 entries, that has three different letters of the ball's.
+- **Every legal word is accepted** when the player is to kick and it's typed as the dictionary
+  spells it. A refused word leaves the match as it was.
+- **The ball is never stuck.** Every word has a legal kick. The rivals always take one, and pass back
+  only if no word goes forward.
 - **The ball lands exactly the announced number of entries from the typed word,** unless it crosses a
   goal line. It's caught just when it lands in a defender's stretch. The next kick is taken from
-  there, by the team that has won it, except at half time and for the closing gales.
+  there, by the team that has won it, and a ball that's given up changes hands where it lies. Half
+  time and the closing gales start afresh.
 - **A kick scores just when the ball crosses a line,** and for the team that's attacking that line.
-- **Defenders commit before the player types.** A kick is judged by the wind and the defenders that
-  its turn already had. In the same way, moving the captain can't change the rivals' word.
-- **Every defender moves after every kick,** by one entry at least.
-- **A gale can always be scored from:** a wind that's made as a gale has a legal word that it carries
-  over the line. That keepers get these winds, and that nobody else does, is only tested.
-- **The preview is true.** When typed text is judged a legal kick, it is one, and the outcome that's
-  given is that kick's.
+  The score counts just those kicks, and the team with more of them wins.
+- **A match keeps to its schedule.** The player attacks Z and the rivals A, until they change ends
+  after a full match's fifteenth kick. Each half begins with a kickoff, first the player's and then
+  the rivals', and a team that lets in a goal kicks off unless the half is over. A kickoff is less
+  than 80 entries from the middle. The keepers take the closing gales in turn, and nobody can move
+  after the last.
+- **Defenders commit before the player types.** A kick is judged by the wind and the defenders of the
+  turn that's on show, which stays on show until the play is over. The player can't move the rivals'
+  defenders. Moving the captain changes neither his reach, the ball, the wind, the other defenders
+  nor the rivals' word.
+- **Every defender moves after every kick:** one end of his stretch, at least, is at another entry.
+  The keeper always guards the last word before his line.
+- **A gale can always be scored from,** with a legal word. It blows only for a keeper in his own
+  area, and every closing kick has one.
+- **The preview is true.** When typed text is judged a legal kick, it is one, and kicking it has the
+  outcome that was given.
 - **The lanes and gaps are complete.** For either team, every legal forward kick that would score or
   land in the open is in exactly one, and the one nearest the goal comes first. Each count is exact
   and at least one. Every word that's counted does what its lane says, and a gap takes in all of its
-  kicks' landings. In a closing gale the page shows just the one that scores.
+  kicks' landings.
+- **The coach's word works.** It's a legal forward kick that scores or lands in the open, and he has
+  one whenever there is one.
+- **A match's moves lead back to it.** Playing them again from its code gives the very same match,
+  including a kick that was still in the air.
+- **Starting a match, making a move and judging typed text never panic.**
 
-These are only tested:
+Those proofs rely on four facts about words.txt, which the build checks and stops without:
 
-- All that's on the screen, including that the wind and the defenders shown are the turn's own. Page
-  tests read back the figures, lanes and commentary, and measure the drawing in Chromium.
-- The word list is in order, every word can be looked up, and every word has at least one legal kick.
-- The schedule, adding up the score, where defenders line up, which legal word the rivals choose,
-  the coach, the shot clock, saving and challenge links.
+- It has 12,111 words, in lower case and in order, with none twice.
+- Every word has a legal kick.
+- Every word that a kickoff can be taken from is near the middle.
+- Every word that a closing gale can start from is in the keeper's area, and has a kick forward.
+
+The proofs stop at `stage`, which says what turn is on show. None covers `session`, which hands that
+turn to the views, or what the views draw. These are only tested:
+
+- All that's on the screen, including that the wind and the defenders drawn are those of the turn on
+  show. One page test referees three whole matches from the screen alone. Others read back the
+  figures, lanes and commentary, and measure the drawing in Chromium.
+- That capitals and spaces around a word are ignored, and that the longest word fits in the box.
+- How strong a breeze is, how often a keeper has a gale in open play, and how many words score in it.
+- Where the outfield defenders line up, when the captain can be moved, and which of their legal words
+  the rivals choose.
+- The stops between periods, the clock, the shot clock, the coach's three clues, and the figures in
+  the match report.
+- Writing the moves and the results to the browser's storage and reading them back, challenge links,
+  and that a shootout has the same gales however it's played.
 - The guide words, which lane lights up, and that a closing gale lists only the way to goal.
 
 Nothing checks how the sounds sound.
@@ -93,11 +126,13 @@ Nothing checks how the sounds sound.
 It's all in site/src. The rules have no vars or views, and build on each other in this order:
 `dictionary`, `letters`, `field`, `defense`, `weather`, `turn`, `rivals`, `schedule`, `referee` and
 `game`. `lanes`, `guide_words`, `aim`, `advice`, `coach`, `commentary` and `report` explain a turn or
-a match, and `camera`, `flight` and `squad` lay out its picture. `session` has the state, and `saved`
-keeps it. The views start at `app`, which shows `menu` or `match_screen`.
+a match, and `camera`, `flight` and `squad` lay out its picture. `stage` is a match as it's shown,
+`session` has that and the rest of the state, and `saved` keeps it. The views start at `app`, which
+shows `menu` or `match_screen`.
 
-After editing words.txt, set `dictionary.size` to its new length. Many tests name words and entries,
-and the menu describes one particular kick, so those will need another look too.
+After editing words.txt, set `dictionary.size` to its new length. The build then checks the four facts
+above. Many tests name words and entries, and the menu describes one particular kick, so those will
+need another look too.
 
 The page uses Stet's look, dialogs and icons. It leaves out the combobox, because suggesting words
 would play the game for you, and extra/data_table, because the lanes and the commentary are short
