@@ -94,7 +94,7 @@ These are proved, for calls that return:
   one whenever there is one.
 - **A match's moves lead back to it.** Playing them again from its code gives the very same match,
   including a kick that was still in the air.
-- **Starting a match, making a move and judging typed text never panic.**
+- **The rules never panic** while they set up a match, judge a move or judge typed text.
 
 Those proofs rely on four facts about words.txt, which the build checks and stops without:
 

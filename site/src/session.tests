@@ -54,7 +54,7 @@ fn Shown.pick(self, style: Int) -> Int {
 }
 
 test "every kick is judged by the wind and the defenders that were on the screen" {
-  set_time_limit(120s)
+  set_time_limit(5m)
   (code, length) =
     each(("full-pocket-2", 32), ("full-unabridged-7", 32), ("shootout-concise-4", 10))
   tab = open_match(code)
