@@ -30,3 +30,9 @@ test "a report counts only what the player did" {
 
 expect gain(sample_turn().kick(at("noble"))) == at("noble") + 300 - at("melon")
 expect gain(sample_turn().kick(at("lemon"))) == at("lemon") - 300 - at("melon")
+
+test "a back pass isn't the longest kick, even if it's the only one" {
+  back_pass = sample_turn().kick(at("lemon"))
+  expect back_pass.outcome() is :passed(_)
+  expect of([back_pass]).longest is none
+}
