@@ -1,5 +1,6 @@
 // What's said about a match once it's over.
 import ./game
+import ./lanes
 import ./turn { Play }
 
 pub table Result | headline: Str {
@@ -23,6 +24,17 @@ pub fn of(plays: [Play]) -> Report {
   claim (result.result == :won) == (scored > conceded)
   claim (result.result == :lost) == (scored < conceded)
 
+  // The longest kick is one of the player's that got through, and none of those gained more.
+  claim if result.longest is some(longest) {
+    plays.has(longest) and is_advance(longest) and gain(longest) > 0
+  }
+
+  claim every play in plays {
+    if is_advance(play) {
+      result.longest is some(longest) and gain(longest) >= gain(play)
+    }
+  }
+
   lead = game.goals(plays, :home) - game.goals(plays, :away)
   own = plays.filter(play => play.turn.team == :home)
   Report {
@@ -32,6 +44,10 @@ pub fn of(plays: [Play]) -> Report {
     keepers_goals: own.count(play => play.turn.kicker == :keeper and play.outcome() == :goal),
     longest: own.filter(play => play.outcome() is :passed(_) | :goal).max_by(gain),
   }
+}
+
+spec fn is_advance(play: Play) -> Bool {
+  play.turn.team == :home and play.target is some(target) and lanes.gets_through(play.turn, target)
 }
 
 // How far forward the word and the wind took the ball together.
