@@ -1,5 +1,6 @@
 import test_tabs { BrowserTab, css }
-import ./playing { open_match, settle, text_of }
+import ./helpers { at }
+import ./playing { kick, open_match, settle, stand_still, text_of }
 
 with test_tabs
 
@@ -43,4 +44,14 @@ test "the arrow keys move the captain, and Enter lets the rivals kick" {
   tab.press("enter")
   settle()
   expect text_of(tab, ".clock") == "9′"
+}
+
+test "the captain can get to the rivals' back pass, when no word goes forward" {
+  tab = open_match()
+  kick(tab, "lonesome")
+  stand_still(tab, 1)
+  tab.type("Captain’s position", "{at("media")}")
+  stand_still(tab, 1)
+  expect text_of(tab, ".feed li:first-child i") == "jig → jiggle +870 → media"
+  expect text_of(tab, ".feed li:first-child .sentence") == "Woolf cuts out Murray’s kick."
 }
