@@ -32,10 +32,14 @@ pub fn Camera.x_of_landing(self, landing: Landing) -> F64 {
   }
 }
 
-// Shows the ball and all that a forward kick can reach, and the landing of `target` too.
+// Shows the ball and all that a forward kick can reach, and the landing of `target` too. If no word
+// goes forward, it also shows all that a back pass can reach, so that the captain can be sent
+// there.
 pub fn following(turn: Turn, target: Entry?) -> Camera {
   if weather.is_gale(turn.wind) { return covering(0.0, length) }
-  var places = [turn.ball, turn.ball + turn.goal.step * (field.range + turn.wind)].map(n => F64(n))
+  reach = turn.goal.step * (field.range + turn.wind)
+  var places = [turn.ball, turn.ball + reach].map(n => F64(n))
+  if field.nearest_kick(turn.goal, turn.ball) is none { places.push(F64(turn.ball - reach)) }
   if target is some(entry) and (entry - turn.ball) * turn.goal.step < 0 {
     places.push(F64(entry - turn.goal.step * turn.wind))
   }

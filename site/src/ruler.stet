@@ -50,8 +50,11 @@ fn blown(turn: Turn, place: Int) -> Int {
 }
 
 view Ticks(camera: Camera) {
+  // A view that takes in a back pass has room for only every other word.
+  live spacing = if camera.is_wide() { 5 } else if camera.width > 3_600.0 { 2 } else { 1 }
+
   for tick in 0..=dictionary.size / entries_a_tick {
-    if camera.is_wide() and tick % 5 != 0 { continue }
+    if tick % @spacing != 0 { continue }
     entry = tick * entries_a_tick
     <Pin x={camera.x_of(entry)} y={F64(top + 100) / 2.0}>
       <text class="tick" class.minor={tick % 3 != 0} y="0.3em">
