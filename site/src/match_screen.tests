@@ -1,4 +1,4 @@
-import test_tabs { css, wait }
+import test_tabs { css, role, wait }
 import ./dictionary
 import ./playing { ball_word, kick, open_match, settle, text_of }
 
@@ -121,4 +121,14 @@ test "the sound stays off once it's turned off" {
   tab.click("Sound")
   tab.reload()
   expect tab.attribute("Sound", "aria-pressed") == "false"
+}
+
+test "a button that's only a picture shows its name to the keyboard too" {
+  tab = open_match()
+  tab.press_in("Your word", "shift+tab")
+  for name in ["Leave the match", "Laws of the game", "Sound"] {
+    wait(1s)
+    expect tab.is_focused(name) and tab.texts(role(:tooltip)) == [name]
+    tab.press("shift+tab")
+  }
 }
