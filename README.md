@@ -134,6 +134,6 @@ After editing words.txt, set `dictionary.size` to its new length. The build then
 above. Many tests name words and entries, and the menu describes one particular kick, so those will
 need another look too.
 
-The page uses Stet's look, dialogs and icons. It leaves out the combobox, because suggesting words
+The page uses Stet's look, dialogs, tooltips and icons. It leaves out the combobox, because suggesting words
 would play the game for you, and extra/data_table, because the lanes and the commentary are short
 lists with no columns to sort.

@@ -58,7 +58,7 @@ pub view MatchScreen() {
 }
 
 view Tool(label: Str, children: view(), ...button) {
-  <button class="ghost icon" aria-label={label} title={label} ...>children()</button>
+  <button class="ghost icon" aria-label={label} data-tip={label} ...>children()</button>
 }
 
 action ask_to_leave() {

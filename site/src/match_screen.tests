@@ -128,7 +128,7 @@ test "a button that's only a picture shows its name to the keyboard too" {
   tab.press_in("Your word", "shift+tab")
   for name in ["Leave the match", "Laws of the game", "Sound"] {
     wait(1s)
-    expect tab.is_focused(name) and tab.texts(role(:tooltip)) == [name]
+    expect tab.is_focused(role(:button, name)) and tab.texts(role(:tooltip)) == [name]
     tab.press("shift+tab")
   }
 }
