@@ -48,3 +48,12 @@ test "Pocket Rovers will wait all day" {
   kick(tab, "pencil")
   expect text_of(tab, ".sentence") == "Poe finds a teammate."
 }
+
+test "a reload doesn't win the player any time" {
+  tab = open_match("full-unabridged-1")
+  wait(20s)
+  tab.reload()
+  expect text_of(tab, ".shot-clock") == "5 s"
+  settle()
+  expect text_of(tab, ".sentence") == "Poe is lost for words."
+}
