@@ -1,4 +1,5 @@
-import test_tabs { css, open_tab }
+import test_tabs { BrowserTab, css, open_blank_tab, open_tab, wait }
+import ./game { Game }
 import ./playing { ball_word, kick, open_match, settle, stand_still, text_of }
 
 with test_tabs
@@ -15,7 +16,7 @@ test "a reload keeps the match, and the coach's count" {
   expect Match { ..last_match_in(tab), moves: [] } == Match { code: "full-pocket-1", coached: [0] }
 }
 
-fn last_match_in(tab: test_tabs.BrowserTab) -> Match {
+fn last_match_in(tab: BrowserTab) -> Match {
   json.try_decode<Match>(tab.stored(:session, "match") else "") else panic("no match was saved")
 }
 
@@ -93,5 +94,60 @@ test "two tabs that finish at the same moment both count their results" {
   for tab in tabs {
     tab.click("Choose another match")
     expect text_of(tab, ".record") == "Won 0, drew 0, lost 2"
+  }
+}
+
+// What a player can do at some point in a match. One that isn't on offer is skipped.
+type Step = think | type_a_word | ask_the_coach | move_the_captain | let_play_go_on
+
+fn Step.take_in(self, tab: BrowserTab) {
+  match self {
+    :think => wait(3s)
+    :type_a_word => if tab.count("Your word") == 1 { tab.type("Your word", "lemo") }
+    :ask_the_coach => if tab.is_visible("Ask the coach (3 left)") {
+      tab.click("Ask the coach (3 left)")
+    }
+    :move_the_captain => if tab.count(css("input[type=range]")) == 1 {
+      tab.press_in("Captain’s position", "left")
+    }
+    :let_play_go_on => if tab.is_visible("Continue") {
+      tab.click("Continue")
+    } else {
+      stand_still(tab, 1)
+    }
+  }
+}
+
+// Opens a timed match in which the player has stood still for some kicks. With the sound off, it
+// doesn't need Chromium.
+fn open_after(kicks: Int) -> BrowserTab {
+  var played = Game(fixture.Fixture { format: :full, rival: :concise, seed: 1 })
+  var moves = List<Move>()
+  for _ in 0..kicks {
+    move: Move = if played.is_turn_of(:home) { :give_up } else { :defend(0) }
+    played.make(move)
+    moves.push(move)
+  }
+
+  tab = open_blank_tab()
+  tab.store(:local, "sound", "false")
+  tab.store(:session, "match", json.encode(Match { code: played.fixture.code(), moves }))
+  tab.visit("/")
+  tab.set_frame_rate(2)
+  tab
+}
+
+test "a reload changes nothing on the screen, whatever the player has just done" {
+  set_time_limit(120s)
+
+  // The player's kick, the rivals' kick, half time and stoppage time.
+  tab = open_after(each(0, 1, 15, 30))
+
+  // Nothing from one turn may turn up in the next, either.
+  for step in [each(Step.all), :let_play_go_on] {
+    step.take_in(tab)
+    before = tab.screen()
+    tab.reload()
+    expect tab.screen() == before
   }
 }
