@@ -1,6 +1,7 @@
 // What the browser remembers: this tab's match, and the player's results.
 import json { Json }
 import storage
+import ./dictionary { Entry }
 import ./fixture
 import ./game { Move }
 import ./report { Result }
@@ -8,10 +9,31 @@ import ./rivals { Rival }
 import ./stage { Stage }
 
 // A match is kept as its moves and is played again from them, so a save can't get round the rules.
-pub data Match { code: Text = "", moves: List<Move> = [], coached: List<Int> = [] }
+pub data Match {
+  code: Text = "",
+  moves: List<Move> = [],
+  coached: List<Int> = [],
+  pending: Pending = Pending {},
+}
+
 Match is Json
 
-pub fn Match.replay(self) -> Stage? { stage.resume(try fixture.from_code(@code), @moves) }
+// What has happened since the last move.
+pub data Pending {
+  has_played_on: Bool = false,  // Whether the player has ended the break that followed it.
+  post: Entry? = none,
+  typed: Text = "",
+  seconds_used: Size = 0,
+}
+
+Pending is Json
+
+pub fn Match.replay(self) -> Stage? {
+  var resumed = try stage.resume(try fixture.from_code(@code), @moves)
+  if @pending.has_played_on { resumed.play_on() }
+  if @pending.post is some(post) { resumed.send_captain(post) }
+  resumed
+}
 
 pub data Record { won: Size = 0, drawn: Size = 0, lost: Size = 0 }
 Record is Json

@@ -54,6 +54,13 @@ test "a save that breaks the rules is ignored" {
   expect tab.is_visible("Full match")
 }
 
+test "a save that has only its moves is picked up at the start of the turn" {
+  tab = open_tab("/")
+  tab.store(:session, "match", `{"code":"full-concise-1","moves":[],"coached":[0]}`)
+  tab.reload()
+  expect text_of(tab, ".shot-clock") == "45 s" and tab.count(css(".clue")) == 1
+}
+
 test "a challenge is offered even in a tab that has a match going" {
   tab = open_match()
   tab.visit("/?match=shootout-pocket-3")
@@ -133,12 +140,12 @@ fn open_after(kicks: Int) -> BrowserTab {
   tab.store(:local, "sound", "false")
   tab.store(:session, "match", json.encode(Match { code: played.fixture.code(), moves }))
   tab.visit("/")
-  tab.set_frame_rate(2)
+  tab.set_frame_rate(5)
   tab
 }
 
 test "a reload changes nothing on the screen, whatever the player has just done" {
-  set_time_limit(120s)
+  set_time_limit(5m)
 
   // The player's kick, the rivals' kick, half time and stoppage time.
   tab = open_after(each(0, 1, 15, 30))

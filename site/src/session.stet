@@ -21,6 +21,9 @@ var on_show = Stage(Fixture { format: :full, rival: :pocket, seed: 1 })
 pub var typed = ""
 pub var has_tried = false  // Whether Kick has been pressed on what's typed.
 
+// How long the shot clock has run during this turn.
+pub var seconds_used: Size = 0
+
 // The kicks on which the coach was asked, each given by how many came before it.
 var coached: List<Int> = []
 
@@ -52,7 +55,6 @@ pub fn start(fixture: Fixture) {
   clear_turn()
   @is_playing = true
   @coached = []
-  save()
 }
 
 pub fn start_new(format: Format, rival: Rival) {
@@ -65,12 +67,26 @@ pub fn leave() {
   saved.keep(saved.Match {})
 }
 
-fn save() {
-  saved.keep(saved.Match {
-    code: @current.fixture.code(),
-    moves: @on_show.moves,
-    coached: @coached,
-  })
+// A move that's still being shown is saved too, so that a reload can't take it back.
+live snapshot = saved.Match {
+  code: @current.fixture.code(),
+  moves: @on_show.moves,
+  coached: @coached,
+  pending: if @showing is none { @pending } else { saved.Pending {} },
+}
+
+live pending = saved.Pending {
+  has_played_on: @current.is_at_break() and not @is_stopped,
+  post: @on_show.post,
+  typed: @typed,
+  seconds_used: @seconds_used,
+}
+
+task save {
+  run while @is_playing
+  restart on @snapshot
+
+  saved.keep(@snapshot)
 }
 
 // Picks the match up again after a reload, unless the address is a challenge to another.
@@ -79,6 +95,8 @@ task resume {
   last = copy saved.last_match
   @on_show = last.replay() else return
   @coached = last.coached
+  @typed = last.pending.typed
+  @seconds_used = last.pending.seconds_used
   @is_playing = true
 }
 
@@ -91,12 +109,12 @@ pub fn set_typed(text: Str) {
   @has_tried = false
 }
 
+pub fn use_a_second() { @seconds_used += 1 }
 pub fn send_captain(entry: Entry) { @on_show.send_captain(entry) }
 
 pub fn ask_coach() {
   if can_move(:home) and @coach_calls_left > 0 and not @is_coached {
     @coached.push(@current.plays.size)
-    save()
   }
 }
 
@@ -117,9 +135,6 @@ action show() {
   skip if running
 
   play = @showing else panic("no move has been made")
-
-  // The move is saved before it's shown, so that a reload can't take it back.
-  save()
   next = @on_show.latest()
   if next.period() == :over {
     saved.add_result(next.fixture.rival, report.of(next.plays).result)
@@ -151,5 +166,6 @@ fn fly(time: Duration) {
 
 fn clear_turn() {
   @progress = 0.0
+  @seconds_used = 0
   set_typed("")
 }

@@ -11,8 +11,9 @@ import ./turn { Play, Team, Turn }
 pub type Stage {
   pub readonly game: Game,
   pub readonly moves: List<Move>,  // Every move so far, which is what gets saved.
-  pub readonly is_stopped: Bool,  // Play stops at the end of each period.
-  post: Entry? = none,  // Where the player has sent the captain during this turn of the rivals'.
+  pub readonly is_stopped: Bool,   // Play stops at the end of each period.
+  // Where the player has sent the captain during this turn of the rivals'.
+  pub readonly post: Entry? = none,
   next: Game? = none,  // The match after the play that's being shown.
 }
   // The moves that get saved lead to this very match, with any play that's still being shown.
