@@ -158,3 +158,14 @@ test "a reload changes nothing on the screen, whatever the player has just done"
     expect tab.screen() == before
   }
 }
+
+test "going back to an earlier page of the same match doesn't undo its kicks" {
+  tab = open_match()
+  tab.visit("/?again")
+  kick(tab, "pencil")
+  tab.back()
+  expect ball_word(tab) == "prolong"
+  stand_still(tab, 1)
+  tab.reload()
+  expect text_of(tab, ".clock") == "9′"
+}
