@@ -169,3 +169,37 @@ test "going back to an earlier page of the same match doesn't undo its kicks" {
   tab.reload()
   expect text_of(tab, ".clock") == "9′"
 }
+
+test "Back shows the tab's match as it now is, whatever a later page did to it" {
+  set_time_limit(5m)
+  tab = open_after(each(0, 1))
+
+  // Measuring moves the test to Chromium. The simulated browser keeps no page for Back.
+  _ = tab.bounding_box(css("main"))
+  tab.visit("/?again")
+  if each(true, false) {
+    for step in Step.all { step.take_in(tab) }
+  } else {
+    tab.click("Leave the match")
+    tab.click("Abandon")
+    if each(true, false) { tab.click("Gale shootout") }
+  }
+
+  // The first line is the address.
+  latest = tab.screen().lines()[1..]
+  tab.back()
+  expect tab.screen().lines()[1..] == latest
+  tab.reload()
+  expect tab.screen().lines()[1..] == latest
+}
+
+test "a kick that was in the air on an earlier page isn't played out again" {
+  tab = open_match()
+  tab.type("Your word", "pencil")
+  tab.press("enter")
+  tab.visit("/?again")
+  tab.type("Your word", "pro")
+  tab.back()
+  settle()
+  expect ball_word(tab) == "prolong" and tab.value("Your word") == "pro"
+}
