@@ -38,7 +38,13 @@ pub fn Match.replay(self) -> Stage? {
 pub data Record { won: Size = 0, drawn: Size = 0, lost: Size = 0 }
 Record is Json
 
-live kept_match = storage.slot("match", Match {}, area: :session)
+// How often the match has been saved by another page in this tab. The browser's Back and Forward
+// can bring this page back after that.
+pub var outside_saves = 0
+
+live kept_match =
+  storage.slot("match", Match {}, area: :session, on.outside_change: @outside_saves += 1)
+
 live records = storage.slot("records", Map<Text, Record>())
 
 pub live last_match = @kept_match.value

@@ -89,13 +89,19 @@ task save {
   saved.keep(@snapshot)
 }
 
-// Picks the match up again after a reload, unless the address is a challenge to another.
+// Picks the tab's match up after a reload or another page's save, unless the address is a challenge
+// to another.
 task resume {
+  restart on saved.outside_saves
+
+  show.stop()
+  @is_playing = false
   if router.query("match") is not none { return }
   last = copy saved.last_match
   @on_show = last.replay() else return
+  @progress = 0.0
   @coached = last.coached
-  @typed = last.pending.typed
+  set_typed(last.pending.typed)
   @seconds_used = last.pending.seconds_used
   @is_playing = true
 }
