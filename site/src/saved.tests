@@ -68,6 +68,24 @@ test "a challenge is offered even in a tab that has a match going" {
   expect ball_word(tab) == "bandage"
 }
 
+test "nothing on a challenge's page throws the tab's match away without asking" {
+  tab = open_match()
+  kick(tab, "pencil")
+  tab.visit("/?match=shootout-pocket-3")
+  tab.click(each("Accept", "Full match", "Gale shootout"))
+  tab.click("Play on")
+  expect ball_word(tab) == "prolong"
+  tab.reload()
+  expect ball_word(tab) == "prolong"
+}
+
+test "a damaged link doesn't hide the tab's match" {
+  tab = open_match()
+  kick(tab, "pencil")
+  tab.visit(each("/?match=shootout-pock", "/?match="))
+  expect ball_word(tab) == "prolong"
+}
+
 test "a match that's started in place of a challenge is kept too" {
   tab = open_tab("/?match=shootout-pocket-3")
   tab.click("Full match")
