@@ -4,6 +4,15 @@ import ./match_screen { MatchScreen }
 import ./menu { Menu }
 import ./session
 
+// No button throws an unfinished match away unless the player has just agreed to that.
+claim before session.start(_) {
+  dialog.confirm returned true or session.is_under_way returned false
+}
+
+claim before session.leave() {
+  dialog.confirm returned true or session.is_under_way returned false
+}
+
 view Page() {
   <main class="page">
     if session.is_playing { <MatchScreen/> } else { <Menu/> }

@@ -64,7 +64,7 @@ view Tool(label: Str, children: view(), ...button) {
 action ask_to_leave() {
   skip if running
 
-  if session.current.period() == :over { return session.leave() }
+  if not session.is_under_way() { return session.leave() }
   if await dialog.confirm(
     "Abandon this match?",
     accept: "Abandon",

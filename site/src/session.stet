@@ -47,6 +47,11 @@ pub live coach_calls_left = coach.calls_a_match - @coached.size
 tested claim if @showing is some(play) { play.turn == @turn }
 tested claim @typed_aim == aim.assess(@turn, @typed)
 
+// Whether this tab has a match that isn't over, on the screen or not.
+pub fn is_under_way() -> Bool {
+  saved.last_match.replay() is some(kept) and kept.game.period() != :over
+}
+
 pub fn start(fixture: Fixture) {
   // A challenge that stayed in the address would be offered again after a reload.
   if router.query("match") is not none { router.replace("?") }
