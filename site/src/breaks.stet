@@ -1,5 +1,6 @@
 // What's shown when play stops: at half time, before stoppage time, and at the end.
 import browser
+import ./ask
 import ./commentary
 import ./dictionary
 import ./game
@@ -79,11 +80,11 @@ pub view FullTime() {
       <button
         class="primary"
         autofocus
-        on.click={session.start_new(@fixture.format, @fixture.rival)}
+        on.click={ask.to_start(session.draw_fixture(@fixture.format, @fixture.rival))}
       >
         "Play again"
       </button>
-      <button on.click={session.leave()}>"Choose another match"</button>
+      <button on.click={ask.to_leave()}>"Choose another match"</button>
       if @fixture.format == :shootout { <ShareButton code={@fixture.code()}/> }
     </div>
   </section>

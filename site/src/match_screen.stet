@@ -1,6 +1,6 @@
 // The screen on which a match is played.
 import icons { Icon }
-import widgets/dialog
+import ./ask
 import ./attack { Attack }
 import ./breaks { Curtain, FullTime, Interval }
 import ./defend { Defend }
@@ -26,7 +26,7 @@ pub view MatchScreen() {
       <Tool label="Laws of the game" on.click={@is_reading_laws = true}>
         <Icon name={icons.book_open}/>
       </Tool>
-      <Tool label="Leave the match" on.click={ask_to_leave()}><Icon name={icons.log_out}/></Tool>
+      <Tool label="Leave the match" on.click={ask.to_leave()}><Icon name={icons.log_out}/></Tool>
     </div>
   </header>
   <Stadium
@@ -38,7 +38,7 @@ pub view MatchScreen() {
     on.point={session.send_captain(value)}
   >
     if session.can_move(:home) and session.current.fixture.rival.seconds is some(seconds) {
-      <ShotClock seconds={seconds} is_paused={@is_reading_laws or ask_to_leave.running}/>
+      <ShotClock seconds={seconds} is_paused={@is_reading_laws or ask.to_leave.running}/>
     }
     if session.landed is some(play) { <Shout play={play}/> }
     if session.is_stopped { <Curtain/> }
@@ -59,18 +59,4 @@ pub view MatchScreen() {
 
 view Tool(label: Str, children: view(), ...button) {
   <button class="ghost icon" aria-label={label} data-tip={label} ...>children()</button>
-}
-
-action ask_to_leave() {
-  skip if running
-
-  if not session.is_under_way() { return session.leave() }
-  if await dialog.confirm(
-    "Abandon this match?",
-    accept: "Abandon",
-    decline: "Play on",
-    is_destructive: true,
-  ) {
-    session.leave()
-  }
 }

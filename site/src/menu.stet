@@ -1,6 +1,6 @@
 // The first screen, which explains the game and starts a match.
-import router
 import ./aim
+import ./ask
 import ./dictionary
 import ./fixture { Fixture }
 import ./game { Game }
@@ -43,7 +43,10 @@ pub view Menu() {
       <Rivals/>
       <div class="row">
         for format in Format.all {
-          <button class.primary={format == :full} on.click={session.start_new(format, @rival)}>
+          <button
+            class.primary={format == :full}
+            on.click={ask.to_start(session.draw_fixture(format, @rival))}
+          >
             {format.title}
           </button>
         }
@@ -100,10 +103,10 @@ view Rivals() {
 }
 
 view Challenge() {
-  if fixture.from_code(router.query("match") else "") is some(offered) {
+  if session.challenge is some(offered) {
     <p class="challenge">
       "You’ve been challenged: {offered.format.title.lower_ascii()} against {offered.rival.title}."
-      <button class="primary" autofocus on.click={session.start(offered)}>"Accept"</button>
+      <button class="primary" autofocus on.click={ask.to_start(offered)}>"Accept"</button>
     </p>
   }
 }

@@ -65,6 +65,9 @@ test "a challenge is offered even in a tab that has a match going" {
   tab = open_match()
   tab.visit("/?match=shootout-pocket-3")
   tab.click("Accept")
+  tab.click("Abandon")
+  expect ball_word(tab) == "bandage"
+  tab.reload()
   expect ball_word(tab) == "bandage"
 }
 

@@ -13,7 +13,11 @@ import ./stage { Stage }
 import ./turn { Team }
 import ./weather
 
-pub var is_playing = false
+// The match that the address offers. It's shown in place of any that the tab has.
+pub live challenge = fixture.from_code(router.query("match") else "")
+
+var has_match = false
+pub live is_playing = @has_match and @challenge is none
 
 // This stands idle until a match is started.
 var on_show = Stage(Fixture { format: :full, rival: :pocket, seed: 1 })
@@ -48,27 +52,29 @@ tested claim if @showing is some(play) { play.turn == @turn }
 tested claim @typed_aim == aim.assess(@turn, @typed)
 
 // Whether this tab has a match that isn't over, on the screen or not.
-pub fn is_under_way() -> Bool {
-  saved.last_match.replay() is some(kept) and kept.game.period() != :over
+pub fn is_under_way() -> Bool { @has_match and @current.period() != :over }
+
+pub fn draw_fixture(format: Format, rival: Rival) -> Fixture {
+  Fixture { format, rival, seed: u32(Random.below(1_000_000)) }
+}
+
+// A challenge that stayed in the address would be offered again after a reload.
+pub fn drop_challenge() {
+  if router.query("match") is not none { router.replace("?") }
 }
 
 pub fn start(fixture: Fixture) {
-  // A challenge that stayed in the address would be offered again after a reload.
-  if router.query("match") is not none { router.replace("?") }
-
+  drop_challenge()
+  show.stop()
   @on_show = Stage(fixture)
   clear_turn()
-  @is_playing = true
+  @has_match = true
   @coached = []
-}
-
-pub fn start_new(format: Format, rival: Rival) {
-  start(Fixture { format, rival, seed: u32(Random.below(1_000_000)) })
 }
 
 pub fn leave() {
   show.stop()
-  @is_playing = false
+  @has_match = false
   saved.keep(saved.Match {})
 }
 
@@ -88,27 +94,25 @@ live pending = saved.Pending {
 }
 
 task save {
-  run while @is_playing
+  run while @has_match
   restart on @snapshot
 
   saved.keep(@snapshot)
 }
 
-// Picks the tab's match up after a reload or another page's save, unless the address is a challenge
-// to another.
+// Picks the tab's match up after a reload or another page's save.
 task resume {
   restart on saved.outside_saves
 
   show.stop()
-  @is_playing = false
-  if router.query("match") is not none { return }
+  @has_match = false
   last = copy saved.last_match
   @on_show = last.replay() else return
   @progress = 0.0
   @coached = last.coached
   set_typed(last.pending.typed)
   @seconds_used = last.pending.seconds_used
-  @is_playing = true
+  @has_match = true
 }
 
 pub fn can_move(team: Team) -> Bool { @on_show.can_move(team) }
