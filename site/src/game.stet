@@ -6,6 +6,7 @@ import ./dictionary { Entry }
 import ./field
 import ./fixture { Fixture }
 import ./referee
+import ./rivals
 import ./schedule { Period }
 import ./turn { Play, Team, Turn }
 
@@ -19,6 +20,7 @@ pub type Game {
   rng: Rng,
 }
   claim if @rival_word is some(target) { field.is_legal(@turn.ball, target) }
+  claim if @rival_word is some(target) { rivals.presses_on(@turn, target) }
   claim (@rival_word is not none) == (@turn.team == :away)
   claim referee.is_on_schedule(@fixture.format, @plays.size, @turn) and referee.is_sound(@turn)
   claim @turn.passes <= @plays.size <= @fixture.format.length()

@@ -16,16 +16,16 @@ pub table Rival | title: Str          | ideas: Size | cover: Int | seconds: Int?
 // In a gale only the longest kicks are worth a thought.
 const gale_shortlist = 120
 
+// They only pass back if no word goes forward.
+pub spec fn presses_on(turn: Turn, target: Entry) -> Bool {
+  field.is_kick_toward(turn.goal, turn.ball, target)
+    or every other: Entry { not field.is_kick_toward(turn.goal, turn.ball, other) }
+}
+
 // Thinks of a few words at random, and takes a goal if there's one among them, or else a pass.
 pub fn Rival.choose(self, turn: Turn, edit rng: Rng) -> Entry? {
   claim result is some(target) and field.is_legal(turn.ball, target)
-
-  // They only pass back if no word goes forward.
-  claim every forward: Entry {
-    if field.is_kick_toward(turn.goal, turn.ball, forward) {
-      result is some(target) and field.is_kick_toward(turn.goal, turn.ball, target)
-    }
-  }
+  claim result is some(target) and presses_on(turn, target)
 
   proof field.is_never_stuck(turn.ball)
   ideas = rng.sample(shortlist(turn), @ideas)
