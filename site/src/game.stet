@@ -134,8 +134,8 @@ pub fn Game.defend(edit self, post: Entry) {
   }
 
   if not @is_turn_of(:away) { fail OutOfTurn {} }
-  turn = @turn.with_captain_at(post)
-  @record(if @rival_word is some(target) { turn.kick(target) } else { turn.give_up() })
+  target = @rival_word else panic("the rivals choose a word as their turn begins")
+  @record(@turn.with_captain_at(post).kick(target))
 }
 
 fn Game.record(edit self, take play: Play) {
