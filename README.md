@@ -41,8 +41,34 @@ that the rivals saw when they chose their word, so they stay put as you move you
 
 A full match is thirty kicks, with a change of ends halfway, and then a gale for each keeper. A
 shootout is five gales each, and ends with a link that gives a friend the same ones. There are three
-rivals. The two stronger ones tackle you after 45 or 25 seconds. A match survives a reload of its
-tab, and the browser keeps your results.
+rivals. The two stronger ones tackle you after 45 or 25 seconds, and that clock stops while a dialog
+is open or the match is out of sight. The browser keeps your results.
+
+A tab has one match. A reload, Back and Forward all leave it as it stands, down to the shot clock, and
+a challenge link asks before replacing it. Closing the tab ends it.
+
+## Questions for the owner
+
+The brief doesn't settle these. Each says what happens today, and then what could.
+
+1. **Should a dead end cost a goal?** From "ajar" toward Z, the only legal word is "adjourn", which
+   every wind blows into the kicker's own net. The player can give the ball up, but the rivals have
+   to kick. "wax" toward A is the same in a wind of 460 or more, and neither word ever gets a gale.
+   The rivals could give up too, or the ball could be moved to a better word.
+2. **Should the shot clock stop for a dialog?** The ball's word can be read behind one, so a player
+   can think for as long as they like. The pitch could be hidden, or the clock could run on.
+3. **Should a match outlast its tab?** Closing the tab loses it without a question, and an abandoned
+   match isn't counted as lost. Keeping it would mean one match for all of a browser's tabs.
+4. **Should a closing gale that drops short count as a pass?** It's worth nothing, but its preview is
+   green, as in "Lands in the open", and a full match's report counts it. It could show as a miss.
+5. **Should guide words be exact, or give nothing away?** "data – deaf" takes in "database", which
+   the keeper saves, as its preview says. Exact ones would often be words to kick.
+6. **Should the stretch that the captain leaves be listed as a gap?** About one of the rivals' kicks
+   in sixty is aimed there, and so can land in none of the gaps. Listing it would make the counts
+   differ from what the rivals saw.
+7. **May a defender go back to where he last defended?** After the ball has changed hands and back,
+   he can have the very same stretch, as one does in about one turn in 400. That could be ruled out,
+   which would shift a few stretches in the matches that links already name.
 
 ## What the brief left open
 
@@ -80,20 +106,25 @@ These are proved, for calls that return:
   turn that's on show, which stays on show until the play is over. The player can't move the rivals'
   defenders. Moving the captain changes neither his reach, the ball, the wind, the other defenders
   nor the rivals' word.
-- **Every defender moves after every kick:** one end of his stretch, at least, is at another entry.
-  The keeper always guards the last word before his line.
+- **Every defender moves after every kick** that leaves his team defending: one end of his stretch,
+  at least, is at another entry. When the ball changes hands, nothing compares the new defenders with
+  where they last stood. The keeper always guards the last word before his line.
 - **A gale can always be scored from,** with a legal word. It blows only for a keeper in his own
   area, and every closing kick has one.
 - **The preview is true.** When typed text is judged a legal kick, it is one, and kicking it has the
   outcome that was given.
-- **The lanes and gaps are complete.** For either team, every legal forward kick that would score or
-  land in the open is in exactly one, and the one nearest the goal comes first. Each count is exact
-  and at least one. Every word that's counted does what its lane says, and a gap takes in all of its
-  kicks' landings.
+- **The lanes and gaps are complete** until the captain is moved. For either team, every legal
+  forward kick that would score or land in the open is in exactly one, and the one nearest the goal
+  comes first. Each count is exact and at least one. Every word that's counted does what its lane
+  says, and a gap takes in all of its kicks' landings.
 - **The coach's word works.** It's a legal forward kick that scores or lands in the open, and he has
   one whenever there is one.
 - **A match's moves lead back to it.** Playing them again from its code gives the very same match,
   including a kick that was still in the air.
+- **The longest kick in the report** is the player's biggest gain with a pass or a goal, and is never
+  a back pass.
+- **No button starts or leaves a match without a yes from the player,** unless `session` says that
+  none is under way. What `session` says is only tested.
 - **The rules never panic** while they set up a match, judge a move or judge typed text.
 
 Those proofs rely on four facts about words.txt, which the build checks and stops without:
@@ -103,20 +134,20 @@ Those proofs rely on four facts about words.txt, which the build checks and stop
 - Every word that a kickoff can be taken from is near the middle.
 - Every word that a closing gale can start from is in the keeper's area, and has a kick forward.
 
-The proofs stop at `stage`, which says what turn is on show. None covers `session`, which hands that
-turn to the views, or what the views draw. These are only tested:
+But for that yes, the proofs stop at `stage`, which says what turn is on show. None covers `session`,
+which hands that turn to the views, or what the views draw. These are only tested:
 
 - All that's on the screen, including that the wind and the defenders drawn are those of the turn on
   show. One page test referees three whole matches from the screen alone. Others read back the
   figures, lanes and commentary, and measure the drawing in Chromium.
 - That capitals and spaces around a word are ignored, and that the longest word fits in the box.
 - How strong a breeze is, how often a keeper has a gale in open play, and how many words score in it.
-- Where the outfield defenders line up, when the captain can be moved, and which of their legal words
-  the rivals choose.
-- The stops between periods, the clock, the shot clock, the coach's three clues, and the figures in
+- Where the outfield defenders line up, when the captain can be moved, that he can get to wherever
+  the rivals' kick lands, and which of their legal words they choose.
+- The stops between periods, the clock, the shot clock, the coach's three clues, and the counts in
   the match report.
-- Writing the moves and the results to the browser's storage and reading them back, challenge links,
-  and that a shootout has the same gales however it's played.
+- Writing the match and the results to the browser's storage and reading them back, after a reload or
+  Back. Also challenge links, and that a shootout has the same gales however it's played.
 - The guide words, which lane lights up, and that a closing gale lists only the way to goal.
 
 Nothing checks how the sounds sound.
@@ -127,13 +158,13 @@ It's all in site/src. The rules have no vars or views, and build on each other i
 `dictionary`, `letters`, `field`, `defense`, `weather`, `turn`, `rivals`, `schedule`, `referee` and
 `game`. `lanes`, `guide_words`, `aim`, `advice`, `coach`, `commentary` and `report` explain a turn or
 a match, and `camera`, `flight` and `squad` lay out its picture. `stage` is a match as it's shown,
-`session` has that and the rest of the state, and `saved` keeps it. The views start at `app`, which
-shows `menu` or `match_screen`.
+`session` has that and the rest of the state, and `saved` keeps it. Buttons start and leave a match
+through `ask`. The views start at `app`, which shows `menu` or `match_screen`.
 
 After editing words.txt, set `dictionary.size` to its new length. The build then checks the four facts
 above. Many tests name words and entries, and the menu describes one particular kick, so those will
 need another look too.
 
-The page uses Stet's look, dialogs, tooltips and icons. It leaves out the combobox, because suggesting words
-would play the game for you, and extra/data_table, because the lanes and the commentary are short
-lists with no columns to sort.
+The page uses Stet's look, dialogs, tooltips and icons. It leaves out the combobox, because
+suggesting words would play the game for you, and extra/data_table, because the lanes and the
+commentary are short lists with no columns to sort.
