@@ -90,3 +90,27 @@ test "a shootout has the same turns, however it's played" (rival: Rival, seed: u
   expect goals(keen.plays, :home) == 5 and goals(idle.plays, :home) == 0
   expect goals(keen.plays, :away) == goals(idle.plays, :away)
 }
+
+// Sums up every word, wind and defender of some matches, and who scored.
+fn fingerprint(format: schedule.Format, rival: Rival, seeds: u32) -> u32 {
+  var hash: u32 = 0
+  for seed in 0..seeds {
+    for play in play_out(Fixture { format, rival, seed }).plays {
+      guarded = defense.Role.all.map(role => play.turn.defense.stretch(role).label())
+      scorer = play.scorer()?.name else "nobody"
+      told = "{play.turn.ball} {play.target else -1} {play.turn.wind} {guarded.join(" ")} {scorer}"
+      for byte in told.bytes { hash = hash *% 31 +% u32(byte) }
+    }
+  }
+
+  hash
+}
+
+// People keep links and send them on, so these numbers may only change along with words.txt.
+test "a link gives the words, winds, defenders and score that it always has" {
+  set_time_limit(120s)
+  expect Rival.all.map(rival => fingerprint(:full, rival, 5))
+    == [651_060_012, 3_574_061_866, 3_886_816_870]
+  expect Rival.all.map(rival => fingerprint(:shootout, rival, 10))
+    == [2_265_681_225, 1_602_867_014, 404_878_214]
+}
