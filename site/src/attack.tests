@@ -1,5 +1,5 @@
 import test_tabs { css }
-import ./playing { kick, open_match, stand_still, text_of }
+import ./playing { ball_word, kick, open_match, stand_still, text_of }
 
 with test_tabs
 
@@ -37,4 +37,18 @@ test "the tally counts different letters, up to the three that are needed" {
 test "the longest word fits in the box" {
   limit = open_match().attribute("Your word", "maxlength") else panic("the box has no limit")
   expect limit.to_int() is some(room) and dictionary.words.all(word => word.size <= room)
+}
+
+test "in a shootout, a word that falls short is a mistake, in the open or at a defender" {
+  (typed, tone, said) = each(
+    ("cabinet", "bad", "Falls 929 entries short, on “unplug”."),
+    ("dart", "bad", "Falls 4 entries short, on “zoology”."),
+    ("database", "goal", "That’s over the line. Shoot!"),
+    ("banish", "bad", "Careful! That blows into your own goal."),
+  )
+  tab = open_match("shootout-pocket-1")
+  expect ball_word(tab) == "banister" and text_of(tab, ".wind-sign b") == "+9,973"
+  tab.type("Your word", typed)
+  expect text_of(tab, ".{tone}-advice") == said
+  expect tab.count(css(".preview.unsafe")) == if tone == "bad" { 1 } else { 0 }
 }

@@ -76,6 +76,46 @@ test "a player who finds every gale's word wins the shootout" {
   expect text_of(tab, ".record") == "Won 1, drew 0, lost 0"
 }
 
+test "a shootout's kick that falls short isn't the longest kick" {
+  set_time_limit(120s)
+  tab = open_match("shootout-pocket-1", is_muted: true)
+  kick(tab, "cabinet")
+  expect text_of(tab, ".sentence") == "Austen’s clearance drops short of the line."
+  stand_still(tab, 9)
+  expect text_of(tab, ".curtain strong") == "You lose" and text_of(tab, ".score") == "0 – 2"
+  expect tab.count(css(".longest")) == 0
+}
+
+test "a kick that falls short in stoppage time is neither a pass nor the longest kick" {
+  set_time_limit(120s)
+  tab = open_match("full-pocket-1", is_muted: true)
+  stand_still(tab, 31)
+  expect ball_word(tab) == "wording" and text_of(tab, ".wind-sign b") == "+10,549"
+  expect tab.is_visible("Your ball · Austen to kick toward A")
+  tab.type("Your word", "transit")
+  expect text_of(tab, ".bad-advice") == "Falls 270 entries short, on “amnesia”."
+  kick(tab, "transit")
+  expect text_of(tab, ".curtain strong") == "You lose" and text_of(tab, ".score") == "0 – 4"
+  expect text_of(tab, ".stats dt") == "Passes | Interceptions | Keeper’s goals"
+  expect text_of(tab, ".stats dd") == "0 | 2 | 0" and tab.count(css(".longest")) == 0
+}
+
+test "in open play, a gale that lands in the open is a pass" {
+  set_time_limit(120s)
+  tab = open_match("full-pocket-3", is_muted: true)
+  stand_still(tab, 4)
+  expect ball_word(tab) == "brow" and text_of(tab, ".wind-sign b") == "+10,116"
+  tab.type("Your word", "carbon")
+  expect text_of(tab, ".good-advice") == "Lands in the open on “verdict”, 10,303 forward."
+  expect tab.count(css(".preview")) == 1 and tab.count(css(".preview.unsafe")) == 0
+  expect tab.count(css(".lanes .open")) > 0 and tab.count(css(".lanes .shut")) > 0
+  kick(tab, "carbon")
+  stand_still(tab, 27)
+  expect text_of(tab, ".curtain strong") == "You lose" and text_of(tab, ".score") == "0 – 5"
+  expect tab.texts(css(".stats dd"))[0] == "1"
+  expect text_of(tab, ".longest") == "Longest kick, 10,303 entries: brow → carbon +10,116 → verdict"
+}
+
 // Finds a word as a player would, from the ball's letters and the guide words of the golden lane.
 fn word_for_goal(tab: test_tabs.BrowserTab) -> Text {
   lane = text_of(tab, ".lane.scoring i").replace("…", "")

@@ -41,6 +41,13 @@ test "in a closing gale only the way to goal is listed, and there's no captain t
   expect tab.is_focused("Let them kick")
 }
 
+test "in a closing gale the ruler marks only the words that score, for either keeper" {
+  tab = open_match("shootout-pocket-1")
+  stand_still(tab, each(0, 1))
+  expect tab.count(css(".lanes .open")) == 0 and tab.count(css(".lanes .shut")) == 0
+  expect tab.count(css(".lanes .scoring")) == 1
+}
+
 test "the captain goes back into line after each kick" {
   tab = open_match()
   tab.click("Give up the ball")

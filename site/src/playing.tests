@@ -1,17 +1,21 @@
 // Steps that the page tests share.
-import test_tabs { BrowserTab, css, open_tab, wait }
+import test_tabs { BrowserTab, css, open_blank_tab, wait }
 
-// The usual match begins on "mingle", with a wind of 560.
-pub fn open_match(code: Str = "full-pocket-1") -> BrowserTab {
-  tab = open_tab("/?match={code}")
+// The usual match begins on "mingle", with a wind of 560. A long one is much quicker if it's muted,
+// since sound needs Chromium.
+pub fn open_match(code: Str = "full-pocket-1", is_muted: Bool = false) -> BrowserTab {
+  tab = open_blank_tab()
+  if is_muted { tab.store(:local, "sound", "false") }
+  tab.visit("/?match={code}")
   tab.set_frame_rate(5)
   tab.click("Accept")
   tab
 }
 
-// Gives up the ball, or leaves the captain where he is.
+// Gives up the ball, or leaves the captain where he is. It first ends any break in play.
 pub fn stand_still(tab: BrowserTab, kicks: Int) {
   for _ in 0..kicks {
+    if tab.is_visible("Continue") { tab.click("Continue") }
     tab.click(if tab.is_visible("Give up the ball") { "Give up the ball" } else { "Let them kick" })
     settle()
   }
