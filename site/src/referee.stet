@@ -65,12 +65,14 @@ pub spec fn is_kickoff(turn: Turn, team: Team) -> Bool {
 
 // What the schedule says of the turn that follows `kicks` others.
 pub spec fn is_on_schedule(format: Format, kicks: Size, turn: Turn) -> Bool {
-  turn.goal == format.goal_for(turn.team, kicks) and match format.period(kicks) {
-    :first_half => kicks != 0 or is_kickoff(turn, :home)
-    :second_half => kicks != 15 or is_kickoff(turn, :away)
-    :gale => turn.team == format.gale_kicker(kicks) and weather.is_gale(turn.wind)
-    :over => true
-  }
+  turn.goal == format.goal_for(turn.team, kicks)
+    and turn.is_closing_gale == (format.period(kicks) == :gale)
+    and match format.period(kicks) {
+      :first_half => kicks != 0 or is_kickoff(turn, :home)
+      :second_half => kicks != 15 or is_kickoff(turn, :away)
+      :gale => turn.team == format.gale_kicker(kicks) and weather.is_gale(turn.wind)
+      :over => true
+    }
 }
 
 // The defending keeper is on his line and inside his area. The other one kicks just when the ball
@@ -180,12 +182,13 @@ fn announce(fixture: Fixture, kicks: Size, possession: Possession, edit rng: Rng
   kicker = if goal.opposite().has_in_area(ball) { Role.keeper } else { possession.kicker }
 
   // A gale only ever blows for a keeper. In open play he gets one half of the time.
-  is_stormy = kicker == :keeper and (fixture.format.period(kicks) == :gale or rng.chance(0.5))
+  is_closing_gale = fixture.format.period(kicks) == :gale
+  is_stormy = kicker == :keeper and (is_closing_gale or rng.chance(0.5))
   gale = if is_stormy { weather.gale(goal, ball, edit rng) } else { none }
   wind = gale else weather.breeze(edit rng)
 
   usual_cover = if team == :home { fixture.rival.cover } else { home_cover }
   cover = min(usual_cover + passes * cover_a_pass, 90)
   lineup = defense.line_up(goal, ball, wind, cover, edit rng)
-  Turn { team, goal, ball, wind, defense: lineup, kicker, passes }
+  Turn { team, goal, ball, wind, defense: lineup, kicker, passes, is_closing_gale }
 }

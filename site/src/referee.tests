@@ -56,6 +56,7 @@ test "in stoppage time each keeper has a gale" (seed: u32) {
   (kicks, team) = each((30, Team.away), (31, Team.home))
   turn = after(sample_turn().give_up(), kicks: kicks, seed: seed)
   expect turn.team == team and turn.kicker == :keeper and weather.is_gale(turn.wind)
+  expect turn.is_closing_gale
 }
 
 fn gales_in_40_turns(ball: Entry) -> Int {
