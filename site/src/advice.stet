@@ -12,6 +12,14 @@ pub data Advice { text: Text, tone: Tone = :plain }
 
 // An unfinished word only counts as a mistake once the player has tried to kick it.
 pub fn on_aim(turn: Turn, aim: Aim, has_tried: Bool) -> Advice {
+  claim (result.tone == :goal) == (aim is :legal(_, :goal))
+  claim (result.tone == :good) == (aim is :legal(_, :passed(_)) and not turn.is_closing_gale)
+
+  // In a closing gale, every kick that doesn't score is shown as a mistake.
+  claim if turn.is_closing_gale and aim is :legal(_, :passed(_) | :caught(_, _) | :own_goal) {
+    result.tone == :bad
+  }
+
   match aim {
     :blank => Advice {
       text: "Type a word with three of these letters, within {field.range.with_commas()} entries.",

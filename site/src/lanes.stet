@@ -37,6 +37,16 @@ pub fn ahead(turn: Turn) -> List<Lane> {
     }
   }
 
+  // In a closing gale no lane is open, and the words that score are just those in a lane to goal.
+  claim every lane in result {
+    if turn.is_closing_gale {
+      lane.prospect is not :open | :guarded(_)
+        and every target in lane.stretch.first..=lane.stretch.last {
+          (lane.prospect == :goal) == (turn.outcome_of(target) == :goal)
+        }
+    }
+  }
+
   reach = field_ahead(turn) else return []
   var lanes = List<Lane>(), first = reach.first
   for target in reach.first..=reach.last {
@@ -71,11 +81,15 @@ pub fn Opening.landings(self, turn: Turn) -> Stretch? {
   Stretch { first: try Entry.of(@stretch.first + shift), last: try Entry.of(@stretch.last + shift) }
 }
 
-// A legal kick toward the goal that would score, or land in the open.
+// A legal kick toward the goal that would score, or land in the open while play goes on.
 pub spec fn gets_through(turn: Turn, target: Entry) -> Bool {
   field.is_legal(turn.ball, target)
     and (target > turn.ball) == (turn.goal == :z)
-    and turn.outcome_of(target) is :goal | :passed(_)
+    and match turn.outcome_of(target) {
+      :goal => true
+      :passed(_) => not turn.is_closing_gale
+      else => false
+    }
 }
 
 // All of its words are ahead, and either they all score, or they all land in the open and in its
@@ -122,6 +136,9 @@ pub fn openings(turn: Turn) -> List<Opening> {
 
   // Each word that's counted does what the opening says.
   claim every opening in result { keeps_its_promise(turn, opening) }
+
+  // A closing gale lists only the way to goal.
+  claim every opening in result { opening.is_goal or not turn.is_closing_gale }
 
   lanes = ahead(turn)
   var found = List<Opening>()

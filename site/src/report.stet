@@ -35,6 +35,16 @@ pub fn of(plays: [Play]) -> Report {
     }
   }
 
+  // A closing gale is never a pass, and it's the longest kick only if it scored.
+  claim result.passes == plays.count(
+    play => play.turn.team == :home
+      and not play.turn.is_closing_gale
+      and play.outcome() is :passed(_)
+  )
+  claim if result.longest is some(longest) and longest.turn.is_closing_gale {
+    longest.scores_for(:home)
+  }
+
   lead = game.goals(plays, :home) - game.goals(plays, :away)
   own = plays.filter(play => play.turn.team == :home)
   advances = own.filter(play => play.outcome() is :passed(_) | :goal and gain(play) > 0)

@@ -1,7 +1,7 @@
 // These referee a match from what's on the screen, and share none of the rules' code.
 import test_tabs { BrowserTab, css, wait }
 import ./helpers { at }
-import ./playing { ball_word, open_match, settle, text_of }
+import ./playing { ball_word, open_match, settle, stand_still, text_of }
 
 with test_tabs
 
@@ -107,4 +107,29 @@ test "every kick is judged by the wind and the defenders that were on the screen
   }
 
   expect text_of(tab, ".clock") == "Full time"
+}
+
+test "in a closing gale, nothing on the screen calls a kick good unless it scores" {
+  set_time_limit(5m)
+  (code, kicks) = each(("shootout-pocket-1", 0), ("shootout-pocket-4", 2), ("full-pocket-2", 31))
+  tab = open_match(code, is_muted: true)
+  stand_still(tab, kicks)
+  shown = read_screen(tab)
+  expect tab.count(css(".lanes > g")) == 1 and tab.count(css(".lanes > .scoring")) == 1
+  expect tab.count(css(".lane")) == 1 and tab.count(css(".lane.scoring")) == 1
+
+  // These are spread over the whole range, and take in the longest kick each way.
+  targets = List.filled_by(dictionary.size, i => i).filter(target => shown.allows(target))
+  for n in 0..=20 {
+    target = targets[n * (targets.size - 1) / 20]
+    tab.type("Your word", dictionary.words[target])
+    landing = shown.landing(target)
+    lacking = if shown.is_toward_z { dictionary.size - landing } else { landing + 1 }
+    expect tab.count(css(if lacking <= 0 { ".goal-advice" } else { ".bad-advice" })) == 1
+    expect tab.count(css(".preview:not(.unsafe)")) == if lacking <= 0 { 1 } else { 0 }
+    if dictionary.words.get(landing) is some(word) {
+      expect text_of(tab, ".advice")
+        == "Falls {lacking.with_noun("entry", "entries")} short, on “{word}”."
+    }
+  }
 }

@@ -21,7 +21,8 @@ pub data Turn {
   kicker: Role = :front,
   passes: Size = 0,  // How many passes in a row `team` has completed.
 
-  // Any kick of a shootout, or either kick of stoppage time. Play doesn't go on from where it lands.
+  // Any kick of a shootout, or either kick of stoppage time. Play doesn't go on from where it
+  // lands.
   is_closing_gale: Bool = false,
 }
 
