@@ -50,6 +50,13 @@ fn on_foul(ball: Entry, target: Entry, foul: Foul) -> Text {
 
 fn on_outcome(turn: Turn, outcome: Outcome) -> Advice {
   match outcome {
+    :passed(entry) | :caught(entry, _) if turn.is_closing_gale => {
+      lacking = turn.goal.depth_of(entry) + 1
+      Advice {
+        text: "Falls {lacking.with_noun("entry", "entries")} short, on “{word(entry)}”.",
+        tone: :bad,
+      }
+    }
     :passed(entry) => {
       gain = (entry - turn.ball) * turn.goal.step
       way = if gain > 0 { "forward" } else { "back" }

@@ -35,8 +35,7 @@ pub view MatchBall(camera: Camera, turn: Turn, target: Entry?, progress: F64) {
 pub view Preview(camera: Camera, turn: Turn, aim: Aim) {
   if aim is :legal(target, outcome) {
     path = flight.arc(camera, turn, target)
-    is_safe = outcome is :passed(_) | :goal
-    <g class="preview" class.unsafe={not is_safe}>
+    <g class="preview" class.unsafe={not turn.is_good(outcome)}>
       <svg viewBox="0 0 100 100" preserveAspectRatio="none" overflow="visible">
         <path class="boot" d={path.rising_path()}/>
         <path class="breeze" d={path.falling_path()}/>

@@ -5,12 +5,14 @@ import ./field
 import ./guide_words
 import ./turn { Turn }
 
-pub type Prospect = open | guarded(Role) | goal
+// A closing gale that doesn't score is `short`, wherever it comes down.
+pub type Prospect = open | guarded(Role) | short | goal
 
 pub data Lane { stretch: Stretch, prospect: Prospect }
 
 pub fn prospect_of(turn: Turn, target: Entry) -> Prospect {
   match turn.outcome_of(target) {
+    :passed(_) | :caught(_, _) if turn.is_closing_gale => :short
     :caught(_, role) => :guarded(role)
     :goal | :own_goal => :goal
     :passed(_) | :given_up => :open
@@ -144,7 +146,7 @@ pub fn openings(turn: Turn) -> List<Opening> {
   var found = List<Opening>()
   for at, lane in lanes {
     invariant every done in lanes[..at] {
-      if done.prospect is not :guarded(_) and count_kicks(turn.ball, done.stretch) > 0 {
+      if done.prospect is :open | :goal and count_kicks(turn.ball, done.stretch) > 0 {
         any opening in found { opening.stretch == done.stretch }
       }
     }
@@ -158,7 +160,7 @@ pub fn openings(turn: Turn) -> List<Opening> {
       every earlier in 0..later { found[earlier].stretch.last < found[later].stretch.first }
     }
 
-    if lane.prospect is :guarded(_) { continue }
+    if lane.prospect is :guarded(_) | :short { continue }
     words = count_kicks(turn.ball, lane.stretch)
     if words == 0 { continue }
     opening = Opening { stretch: lane.stretch, is_goal: lane.prospect == :goal, words }

@@ -5,10 +5,7 @@ import ./turn { Turn }
 
 pub view Openings() {
   live turn = session.current.turn
-
-  // Play doesn't go on after one of the closing gales, so only a goal is worth anything then.
-  live openings =
-    lanes.openings(@turn).filter(opening => opening.is_goal or session.current.period() != :gale)
+  live openings = lanes.openings(@turn)
 
   <section class="controls openings">
     <h2>

@@ -47,13 +47,13 @@ pub fn of(plays: [Play]) -> Report {
 
   lead = game.goals(plays, :home) - game.goals(plays, :away)
   own = plays.filter(play => play.turn.team == :home)
-  advances = own.filter(play => play.outcome() is :passed(_) | :goal and gain(play) > 0)
+  good = own.filter(play => play.turn.is_good(play.outcome()))
   Report {
     result: if lead > 0 { :won } else if lead < 0 { :lost } else { :drawn },
-    passes: own.count(play => play.outcome() is :passed(_)),
+    passes: good.count(play => play.outcome() is :passed(_)),
     interceptions: plays.count(play => play.turn.team == :away and play.outcome() is :caught(_, _)),
     keepers_goals: own.count(play => play.turn.kicker == :keeper and play.outcome() == :goal),
-    longest: advances.max_by(gain),
+    longest: good.filter(play => gain(play) > 0).max_by(gain),
   }
 }
 

@@ -17,13 +17,13 @@ pub view Ruler(camera: Camera, turn: Turn, typed_place: Entry?) {
   <Stretched camera={camera}>
     <g class="lanes {turn.team.name}" key={turn.ball}>
       for i, lane in @ahead key i {
-        <g
-          class={match lane.prospect {
-            :open => "open"
-            :guarded(_) => "shut"
-            :goal => "scoring"
-          }}
-        >
+        look: Literal = match lane.prospect {
+          :open => "open"
+          :guarded(_) => "shut"
+          :goal => "scoring"
+          :short => continue
+        }
+        <g class={look}>
           <polygon points={ribbon(turn, lane)}/>
           <rect x={lane.stretch.first} y={top} width={lane.stretch.size()} height={100 - top}/>
         </g>

@@ -70,6 +70,11 @@ pub fn Turn.outcome_of(self, target: Entry) -> Outcome {
   }
 }
 
+// Whether the kicker's team is any better off. In a closing gale only a goal is worth anything.
+pub fn Turn.is_good(self, outcome: Outcome) -> Bool {
+  outcome == :goal or (outcome is :passed(_) and not @is_closing_gale)
+}
+
 // A turn that has been taken. It has no target if the ball was given up.
 pub type Play { pub readonly turn: Turn, pub readonly target: Entry? }
   // Nothing can record an illegal kick, whichever team takes it.
