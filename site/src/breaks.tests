@@ -109,6 +109,7 @@ test "in open play, a gale that lands in the open is a pass" {
   expect text_of(tab, ".good-advice") == "Lands in the open on “verdict”, 10,303 forward."
   expect tab.count(css(".preview")) == 1 and tab.count(css(".preview.unsafe")) == 0
   expect tab.count(css(".lanes .open")) > 0 and tab.count(css(".lanes .shut")) > 0
+  expect tab.count(css(".flag")) == 0
   kick(tab, "carbon")
   stand_still(tab, 27)
   expect text_of(tab, ".curtain strong") == "You lose" and text_of(tab, ".score") == "0 – 5"

@@ -21,7 +21,7 @@ pub view Laws(on.close) {
       </Law>
       <Law term="lane">
         "The strip below the pitch allows for the wind: words in white land in the open, and words in "
-        "gold score."
+        "gold score. In a shootout or stoppage time only a goal counts, so a flag marks just those."
       </Law>
       <Law term="captain">
         "When the rivals have the ball, they choose a word first, and then you move Woolf to catch it."

@@ -1,7 +1,7 @@
 // These measure the drawing in a real browser, against the words that it stands for.
 import test_tabs { BrowserTab, css, wait }
 import ./helpers { at }
-import ./playing { open_match }
+import ./playing { open_match, stand_still }
 
 with test_tabs
 
@@ -41,4 +41,27 @@ test "the overview has the ball under the right letter" {
   tab = open_match()
   m = tab.bounding_box(css(".overview > svg:nth-of-type(13) rect"))
   expect m.x < center(tab, ".overview circle") < m.x + m.width
+}
+
+test "in a closing gale a flag stands on the words that score, and is big enough for a phone" {
+  set_time_limit(120s)
+  tab = open_match("shootout-pocket-1")
+  tab.resize(each(1_280, 360), 740)
+
+  // The words that score begin here, for the player and then for the rivals.
+  (kicks, word) = each((0, "database"), (1, "tether"))
+  stand_still(tab, kicks)
+  wait(1s)
+  gold = tab.bounding_box(css(".scoring rect"))
+  expect is_at(tab, if kicks == 0 { gold.x } else { gold.x + gold.width }, word)
+  lane = center(tab, ".scoring rect")
+  cloth = tab.bounding_box(css(".flag path"))
+  expect cloth.width >= 24.0 and cloth.height >= 24.0
+
+  // It flies with the wind, away from the words that fall short.
+  pole = if kicks == 0 { cloth.x } else { cloth.x + cloth.width }
+  expect (pole - lane).abs() < 7.0
+  for line in tab.bounding_boxes(css(".flag line")) {
+    expect (line.x + line.width / 2.0 - lane).abs() < 1.0
+  }
 }

@@ -11,6 +11,10 @@ polygon { opacity: 0.45; }
 .tick { fill: var(--ink); font: italic 15px var(--font-heading); text-anchor: middle; }
 path { fill: var(--gold); stroke: var(--ink); stroke-width: 1.5; stroke-linejoin: round; }
 
+.flag { animation: appear 0.9s ease-in; }
+.flag line { stroke: var(--gold); stroke-width: calc(9px * var(--figure-scale)); }
+.flag .edge { stroke: var(--ink); stroke-width: calc(12px * var(--figure-scale)); }
+
 @keyframes appear { from { opacity: 0; } }
 
 @media (max-width: 1000px) {

@@ -30,6 +30,9 @@ pub view Ruler(camera: Camera, turn: Turn, typed_place: Entry?) {
       }
     </g>
   </Stretched>
+  if turn.is_closing_gale and @ahead.first_where(lane => lane.prospect == :goal) is some(lane) {
+    <Flag key={turn.ball} x={camera.x_of(lane.stretch.middle())} facing={turn.goal.step}/>
+  }
   <Ticks camera={camera}/>
   if typed_place is some(place) {
     <Pin class="pointer" x={camera.x_of(place).clamp(1.0, 99.0)} y={F64(top)} is_instant={true}>
@@ -47,6 +50,18 @@ fn ribbon(turn: Turn, lane: Lane) -> Text {
 // A ribbon stops at the goal line.
 fn blown(turn: Turn, place: Int) -> Int {
   (place + turn.goal.step * turn.wind).clamp(0, dictionary.size)
+}
+
+// The words that score in a closing gale can be less than a pixel wide. A lane that was drawn much
+// wider would take in words that miss, so a flag stands on them.
+view Flag(x: F64, facing: Int) {
+  <g class="flag">
+    <line class="edge" x1="{x}%" x2="{x}%" y1="{top}%" y2="100%"/>
+    <line x1="{x}%" x2="{x}%" y1="{top}%" y2="100%"/>
+    <Pin x={x} y={F64(top)} is_instant={true}>
+      <path d="M-5.25 0 V-42 H38 L29 -29 L38 -16 H5.25 V0" transform="scale({facing} 1)"/>
+    </Pin>
+  </g>
 }
 
 view Ticks(camera: Camera) {
