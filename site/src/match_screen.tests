@@ -1,6 +1,6 @@
 import test_tabs { css, role, wait }
 import ./dictionary
-import ./playing { ball_word, kick, open_match, settle, text_of }
+import ./playing { ball_word, kick, open_match, settle, stand_still, text_of }
 
 with test_tabs
 
@@ -92,6 +92,24 @@ test "leaving asks first" {
   tab.click("Leave the match")
   tab.click("Play on")
   expect ball_word(tab) == "mingle"
+}
+
+test "leaving asks first at every kick and break of a match, but not after the final whistle" {
+  set_time_limit(3m)
+  (code, length) = each(("shootout-pocket-1", 10), ("full-pocket-1", 32))
+  tab = open_match(code, is_muted: true)
+  for _ in 0..length {
+    before = tab.screen()
+    tab.click("Leave the match")
+    expect tab.is_visible("Abandon this match?")
+    tab.click("Play on")
+    expect tab.screen() == before
+    stand_still(tab, 1)
+  }
+
+  expect text_of(tab, ".clock") == "Full time"
+  tab.click("Leave the match")
+  expect not tab.is_visible("Abandon this match?") and tab.is_visible("Full match")
 }
 
 test "a kick that's abandoned in the air doesn't come down in the next match" {

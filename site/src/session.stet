@@ -52,7 +52,11 @@ tested claim if @showing is some(play) { play.turn == @turn }
 tested claim @typed_aim == aim.assess(@turn, @typed)
 
 // Whether this tab has a match that isn't over, on the screen or not.
-pub fn is_under_way() -> Bool { @has_match and @current.period() != :over }
+pub fn is_under_way() -> Bool {
+  claim result == (@has_match and @current.plays.size < @current.fixture.format.length())
+
+  @has_match and @current.period() != :over
+}
 
 pub fn draw_fixture(format: Format, rival: Rival) -> Fixture {
   Fixture { format, rival, seed: u32(Random.below(1_000_000)) }
