@@ -47,6 +47,49 @@ test "a result is counted once, against the right rival" {
   expect tab.count(css(".rival:nth-child(3) .record")) == 1
 }
 
+// Plays shootout-pocket-1 to its end, goes back to the menu, and returns the score.
+fn play_shootout(tab: BrowserTab, goals: Size) -> Text {
+  words = ["database", "desktop", "clean"]
+  for word in words[..goals] {
+    kick(tab, word)
+    stand_still(tab, 1)
+  }
+
+  stand_still(tab, 10 - 2 * goals)
+  score = text_of(tab, ".score")
+  tab.click("Choose another match")
+  score
+}
+
+test "a draw is counted as a draw, and a win as a win" {
+  set_time_limit(120s)
+  tab = open_match("shootout-pocket-1", is_muted: true)
+  expect play_shootout(tab, 2) == "2 – 2"
+  expect text_of(tab, ".rival:nth-child(1) .record") == "Won 0, drew 1, lost 0"
+  tab.visit("/?match=shootout-pocket-1")
+  tab.click("Accept")
+  expect play_shootout(tab, 3) == "3 – 2"
+  expect text_of(tab, ".rival:nth-child(1) .record") == "Won 1, drew 1, lost 0"
+}
+
+test "every result adds one to its own count, and leaves the others as they were" {
+  set_time_limit(120s)
+  (goals, score, record) = each(
+    (1, "1 – 2", "Won 3, drew 5, lost 8"),
+    (2, "2 – 2", "Won 3, drew 6, lost 7"),
+    (3, "3 – 2", "Won 4, drew 5, lost 7"),
+  )
+  tab = open_match("shootout-pocket-1", is_muted: true)
+  tab.store(
+    :local,
+    "records",
+    `{"pocket":{"won":3,"drawn":5,"lost":7},"concise":{"won":1,"drawn":2,"lost":4}}`,
+  )
+  expect play_shootout(tab, goals) == score
+  tab.reload()
+  expect tab.texts(css(".record")) == [record, "Won 1, drew 2, lost 4"]
+}
+
 test "a save that breaks the rules is ignored" {
   tab = open_tab("/")
   tab.store(:session, "match", json.encode(Match { code: "full-pocket-1", moves: [:kick(12_000)] }))
