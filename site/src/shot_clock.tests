@@ -1,4 +1,4 @@
-import test_tabs { css, wait }
+import test_tabs { BrowserTab, becomes_true, css, wait }
 import ./playing { kick, open_match, settle, text_of }
 
 with test_tabs
@@ -25,6 +25,50 @@ test "a kick in the last second stands, and the next one gets the full time" {
   wait(3_300ms)
   expect text_of(tab, ".sentence") == "Poe finds a teammate."
   expect text_of(tab, ".shot-clock") == "45 s"
+}
+
+test "a new match doesn't begin with what the last one had left" {
+  tab = open_match("shootout-unabridged-3")
+  wait(20s)
+  expect text_of(tab, ".shot-clock") == "5 s"
+  tab.click("Leave the match")
+  tab.click("Abandon")
+  tab.click(css(".rival:nth-child(3)"))
+  tab.click("Full match")
+  expect text_of(tab, ".team.away") == "Unabridged United" and text_of(tab, ".clock") == "3′"
+  expect text_of(tab, ".shot-clock") == "25 s"
+}
+
+test "a challenge's match begins with a full clock too" {
+  tab = open_match("shootout-unabridged-3")
+  wait(20s)
+  tab.visit("/?match=full-concise-1")
+  tab.click("Accept")
+  tab.click("Abandon")
+  expect text_of(tab, ".shot-clock") == "45 s"
+}
+
+test "every turn of a match begins with a full clock, and so does the match after it" {
+  set_time_limit(3m)
+  (code, length) = each(("shootout-unabridged-3", 10), ("full-unabridged-1", 32))
+  tab = open_match(code, is_muted: true)
+  for _ in 0..length {
+    if tab.is_visible("Continue") { tab.click("Continue") }
+    if tab.is_visible("Give up the ball") {
+      expect text_of(tab, ".shot-clock") == "25 s"
+      wait(3s)
+      expect text_of(tab, ".shot-clock") == "22 s"
+      tab.click("Give up the ball")
+    } else {
+      tab.click("Let them kick")
+    }
+
+    // Stop waiting as soon as the next turn is on, before its clock has ticked.
+    expect becomes_true(7s, () => is_ready(tab))
+  }
+
+  tab.click("Play again")
+  expect text_of(tab, ".shot-clock") == "25 s"
 }
 
 test "the clock stops for a dialog, and while the tab is hidden" {
@@ -56,4 +100,10 @@ test "a reload doesn't win the player any time" {
   expect text_of(tab, ".shot-clock") == "5 s"
   settle()
   expect text_of(tab, ".sentence") == "Poe is lost for words."
+}
+
+fn is_ready(tab: BrowserTab) -> Bool {
+  ["Give up the ball", "Let them kick", "Continue", "Play again"].any(
+    button => tab.is_visible(button) and tab.is_enabled(button)
+  )
 }
