@@ -29,46 +29,40 @@ the ball's own word.
 - **One that ends in "…" stands for every word that begins that way,** at either end of the lane. So
   "cont… – cookie" takes in "contact", and "overuse – perfo…" takes in "performer".
 
-A guide word is the nearest word that can't be played, unless cutting the lane's end word short marks
-the place more closely. A cut shows as few letters as will do that, and about two thirds of the word
-at most. So the guide words can also take in words just outside the lane, as "data – deaf" does
-"database". Those aren't counted, and typing one doesn't light the lane.
+Guide words give nothing away, even where that makes them inexact. Each is the nearest word that can't
+be played, unless cutting the lane's end word short marks the place more closely. A cut shows as few
+letters as will do that, and about two thirds of the word at most. So the guide words can also take in
+words just outside the lane, as "data – deaf" does "database". Those aren't counted, and typing one
+doesn't light the lane.
 
 A gap's two words are where the rivals' kicks would land, and both are part of it. The gaps are those
-that the rivals saw when they chose their word, so they stay put as you move your captain.
+that the rivals saw when they chose their word, so they stay put as you move your captain. The stretch
+that he leaves isn't listed, though about one of their kicks in sixty is aimed there.
 
 ### Matches
 
 A full match is thirty kicks, with a change of ends halfway, and then a gale for each keeper. A
 shootout is five gales each, and ends with a link that gives a friend the same ones. There are three
-rivals. The two stronger ones tackle you after 45 or 25 seconds, and that clock stops while a dialog
-is open or the match is out of sight. The browser keeps your results.
+rivals. The two stronger ones tackle you after 45 or 25 seconds. Every turn begins with a full shot
+clock, which stops while a dialog is open or the match is out of sight. The browser keeps your
+results, and counts each once, as the match's last kick is taken.
 
 A tab has one match. A reload, Back and Forward all leave it as it stands, down to the shot clock, and
-a challenge link asks before replacing it. Closing the tab ends it.
+a challenge link asks before replacing it. Closing the tab ends it without a question, and a match
+that's abandoned isn't counted.
 
-## Questions for the owner
+### Closing gales
 
-The brief doesn't settle these. Each says what happens today, and then what could.
+A closing gale is any kick of a shootout, or either kick of stoppage time. Only a goal is worth
+anything in one, so the page calls a kick good only if it scores.
 
-1. **Should a dead end cost a goal?** From "ajar" toward Z, the only legal word is "adjourn", which
-   every wind blows into the kicker's own net. The player can give the ball up, but the rivals have
-   to kick. "wax" toward A is the same in a wind of 460 or more, and neither word ever gets a gale.
-   The rivals could give up too, or the ball could be moved to a better word.
-2. **Should the shot clock stop for a dialog?** The ball's word can be read behind one, so a player
-   can think for as long as they like. The pitch could be hidden, or the clock could run on.
-3. **Should a match outlast its tab?** Closing the tab loses it without a question, and an abandoned
-   match isn't counted as lost. Keeping it would mean one match for all of a browser's tabs.
-4. **Should a closing gale that drops short count as a pass?** It's worth nothing, but its preview is
-   green, as in "Lands in the open", and a full match's report counts it. It could show as a miss.
-5. **Should guide words be exact, or give nothing away?** "data – deaf" takes in "database", which
-   the keeper saves, as its preview says. Exact ones would often be words to kick.
-6. **Should the stretch that the captain leaves be listed as a gap?** About one of the rivals' kicks
-   in sixty is aimed there, and so can land in none of the gaps. Listing it would make the counts
-   differ from what the rivals saw.
-7. **May a defender go back to where he last defended?** After the ball has changed hands and back,
-   he can have the very same stretch, as one does in about one turn in 400. That could be ruled out,
-   which would shift a few stretches in the matches that links already name.
+- **A legal word that crosses no line is a miss,** in the open or at a defender. It previews in the
+  color of a mistake, with how many more entries would have carried it over: "Falls 929 entries short,
+  on “unplug”." It can still be kicked.
+- **The strip below the pitch marks only the words that score,** with a gold flag.
+- **The report counts a miss neither as a pass nor as the longest kick.**
+
+In open play, a gale that lands in the open is a pass like any other.
 
 ## What the brief left open
 
@@ -78,6 +72,9 @@ The brief doesn't settle these. Each says what happens today, and then what coul
 - The wind carries the ball on in the direction that it was kicked, so a back pass can be an own goal.
 - Only the landing counts. Defenders can't stop a ball in the air, and one that crosses a line is a goal.
 - A defender who catches the ball keeps it there, and so do the rivals if you give it up.
+- The rivals have to kick, even from a dead end. From "ajar" toward Z that's always an own goal, and
+  so it is from "wax" toward A in a wind of 460 or more.
+- A defender may go back to an old stretch after the ball has changed hands.
 - The word list was written for this game. It's in American spelling, has few plurals or other
   endings, and is sure to lack some ordinary words. A word that's refused costs nothing.
 
@@ -113,18 +110,22 @@ These are proved, for calls that return:
   area, and every closing kick has one.
 - **The preview is true.** When typed text is judged a legal kick, it is one, and kicking it has the
   outcome that was given.
+- **In a closing gale, a legal word's advice is marked as a mistake unless it scores.** No lane is
+  open, only the way to goal is listed, and the words in that lane are just the ones ahead that the
+  wind carries over. A turn is a closing gale just when the schedule says so.
 - **The lanes and gaps are complete** until the captain is moved. For either team, every legal
-  forward kick that would score or land in the open is in exactly one, and the one nearest the goal
-  comes first. Each count is exact and at least one. Every word that's counted does what its lane
-  says, and a gap takes in all of its kicks' landings.
-- **The coach's word works.** It's a legal forward kick that scores or lands in the open, and he has
-  one whenever there is one.
+  forward kick that would score, or land in the open in open play, is in exactly one, and the one
+  nearest the goal comes first. Each count is exact and at least one. Every word that's counted does
+  what its lane says, and a gap takes in all of its kicks' landings.
+- **The coach's word works.** It's a legal forward kick that scores, or lands in the open in open
+  play, and he has one whenever there is one.
 - **A match's moves lead back to it.** Playing them again from its code gives the very same match,
   including a kick that was still in the air.
 - **The longest kick in the report** is the player's biggest gain with a pass or a goal, and is never
-  a back pass.
-- **No button starts or leaves a match without a yes from the player,** unless `session` says that
-  none is under way. What `session` says is only tested.
+  a back pass or a closing gale that missed. The passes are just the player's kicks in open play that
+  landed in the open.
+- **No button starts or leaves a match without a yes from the player,** unless `session` has no match,
+  or its last kick has been played. That `session` has the tab's match is only tested.
 - **The rules never panic** while they set up a match, judge a move or judge typed text.
 
 Those proofs rely on four facts about words.txt, which the build checks and stops without:
@@ -134,21 +135,23 @@ Those proofs rely on four facts about words.txt, which the build checks and stop
 - Every word that a kickoff can be taken from is near the middle.
 - Every word that a closing gale can start from is in the keeper's area, and has a kick forward.
 
-But for that yes, the proofs stop at `stage`, which says what turn is on show. None covers `session`,
-which hands that turn to the views, or what the views draw. These are only tested:
+But for that yes, the proofs stop at `stage`, which says what turn is on show. None covers how
+`session` hands that turn to the views, or what the views draw. These are only tested:
 
 - All that's on the screen, including that the wind and the defenders drawn are those of the turn on
   show. One page test referees three whole matches from the screen alone. Others read back the
   figures, lanes and commentary, and measure the drawing in Chromium.
+- How many entries short a miss is said to fall, the color of its arc, and where the flag stands.
 - That capitals and spaces around a word are ignored, and that the longest word fits in the box.
 - How strong a breeze is, how often a keeper has a gale in open play, and how many words score in it.
 - Where the outfield defenders line up, when the captain can be moved, that he can get to wherever
   the rivals' kick lands, and which of their legal words they choose.
-- The stops between periods, the clock, the shot clock, the coach's three clues, and the counts in
-  the match report.
+- The stops between periods, the clock, the shot clock, the coach's three clues, and the report's
+  counts of interceptions and keeper's goals.
 - Writing the match and the results to the browser's storage and reading them back, after a reload or
-  Back. Also challenge links, and that a shootout has the same gales however it's played.
-- The guide words, which lane lights up, and that a closing gale lists only the way to goal.
+  Back. Also that each result is counted once and as what it was, that a link gives the match that it
+  always has, and that a shootout has the same gales however it's played.
+- The guide words, and which lane lights up.
 
 Nothing checks how the sounds sound.
 
