@@ -16,20 +16,36 @@ and SVG, written in Stet. Stet's pages are experimental, and this one has only b
 - **Defend by guessing.** The rivals choose their word first. Then you move your captain to where you
   think it will land, by dragging, with the arrow keys or by clicking a gap.
 - **Wait for a gale.** When the ball is in a keeper's own penalty area, half of the time there's a
-  wind that carries the few longest kicks the whole length of the field. There's none if no word
+  wind that carries the few longest kicks the whole length of the field. There's none if no entry
   goes forward, as from "ajar" toward Z or "wax" toward A.
+
+### Extra words
+
+The 12,111 words of the field are its *entries*. The dictionary also has *extra words*, such as
+"pencils" and "conversation", which you can kick to but which take up no room on the field.
+
+- **An extra word counts from the last entry before it,** whichever way the ball is kicked. So
+  "pencils" counts from "pencil", and "playing" from "playhouse". The range, the direction and the
+  wind are reckoned from that entry, and the word is refused if the ball is already on it.
+- **The three letters must be in the word that you type.** The entry's neither help nor hinder.
+- **The ball only ever lands on an entry.** The advice begins by naming the one that your word counts
+  from, and the pitch, the commentary and the report show the word that you typed.
+- **Your lanes count both kinds of word.** The coach gives an entry if one works in any lane, and
+  otherwise an extra word.
+- **The rivals keep to entries,** and the winds, defenders and gaps are worked out from entries alone.
+  So a link gives the match that it always has to a player who types only entries.
 
 ### Reading the guide words
 
 Each of your lanes has two guide words, and every word that it counts lies between them in
-alphabetical order. Neither is a word that you could kick to, or begins with one, though one may be
-the ball's own word.
+alphabetical order. Neither is a word of either kind that you could kick to, or begins with one,
+though one may be the ball's own word.
 
 - **A whole word can't be played.** "data – deaf" means after "data" and before "deaf".
 - **One that ends in "…" stands for every word that begins that way,** at either end of the lane. So
   "cont… – cookie" takes in "contact", and "overuse – perfo…" takes in "performer".
 
-Guide words give nothing away, even where that makes them inexact. Each is the nearest word that can't
+Guide words give nothing away, even where that makes them inexact. Each is the nearest entry that can't
 be played, unless cutting the lane's end word short marks the place more closely. A cut shows as few
 letters as will do that, and about two thirds of the word at most. So the guide words can also take in
 words just outside the lane, as "data – deaf" does "database". Those aren't counted, and typing one
