@@ -1,4 +1,4 @@
-// The field: every word that can be played, in alphabetical order.
+// The field: its entries, in alphabetical order.
 
 const source: [u8] = embed "words.txt"
 
@@ -8,7 +8,7 @@ pub const size = 12_111
 // The build stops if words.txt doesn't fit this, so proofs can rely on it.
 type WordList = List<Text> where it.size == size and is_alphabetical(it) and it.all(is_plain)
 
-fn is_alphabetical(list: [Text]) -> Bool {
+pub fn is_alphabetical(list: [Text]) -> Bool {
   claim result == every later in 0..list.size {
     every earlier in 0..later { list[earlier] < list[later] }
   }
@@ -20,7 +20,7 @@ fn is_alphabetical(list: [Text]) -> Bool {
   true
 }
 
-fn is_plain(text: Str) -> Bool { not text.is_empty() and text.trim().lower_ascii() == text }
+pub fn is_plain(text: Str) -> Bool { not text.is_empty() and text.trim().lower_ascii() == text }
 
 pub const words: WordList = source.utf8_lossy().words().list().map(word => Text(word))
 
@@ -31,6 +31,14 @@ pub fn word(entry: Entry) -> Str { words[entry] }
 
 // Returns where `text` belongs in alphabetical order, whether or not it's a word.
 pub fn place_of(text: Str) -> Entry { min(words.partition_point(other => other < text), size - 1) }
+
+// The last entry that doesn't come after `text`.
+pub fn last_up_to(text: Str) -> Entry {
+  require word(0) <= text
+  claim every entry: Entry { (entry <= result) == (word(entry) <= text) }
+
+  words.partition_point(other => other <= text) - 1
+}
 
 pub fn find(text: Str) -> Entry? {
   claim every entry: Entry { (result == entry) == (word(entry) == text) }
