@@ -4,8 +4,9 @@ import ./dictionary { Entry }
 import ./endings
 
 const entry_forms: Str = embed "entry_forms.txt"
+const more_words: Str = embed "more_words.txt"
 
-const spelled = spell_out(entry_forms)
+const spelled = spell_out("{entry_forms} {more_words}")
 
 // A form that's an entry already is left out, and so is one that could never be played.
 fn spell_out(list: Str) -> List<Text> {

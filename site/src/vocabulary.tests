@@ -25,6 +25,16 @@ test "entry_forms.txt lists only entries, in order" {
   expect heads(entry_forms).filter(word => dictionary.find(word) is none) == []
 }
 
+test "more_words.txt lists no entry, and is in order" {
+  expect dictionary.is_alphabetical(heads(more_words))
+  expect heads(more_words).filter(word => dictionary.find(word) is not none) == []
+}
+
+test "at least 1,500 long words are new, and are no form of an entry" {
+  forms = Set.of(spell_out(entry_forms))
+  expect heads(more_words).count(word => word.size >= 10 and not forms.has(word)) >= 1_500
+}
+
 test "every extra word is made of three different letters or more, and isn't an entry" {
   entries = Set.of(dictionary.words)
   for text in extras {
@@ -61,4 +71,30 @@ test "an ending that English doesn't give a word is refused" {
   ] {
     for word in wrong.words() { expect find(word) is none }
   }
+}
+
+test "the new words have their forms too" {
+  expect unknown("conversations responsibilities accompanied misunderstood significantly") == []
+
+  // These come from words that have too few letters to be played.
+  expect unknown("eyes eggs added seeing") == []
+  for word in ["eye", "egg", "add", "see", "sees"] { expect find(word) is none }
+}
+
+test "every word of some everyday prose is known, if it has three different letters" {
+  prose = """
+    Yesterday my neighbors invited their grandchildren to an afternoon of games, and the
+    conversation kept returning to the development that is being planned behind the schools.
+    Nobody seemed particularly interested in the official explanations. The older residents
+    remembered quieter streets, cheaper groceries and friendlier shopkeepers, while the teenagers
+    were busily checking messages on their phones. Eventually somebody suggested ordering pizzas,
+    which immediately improved the atmosphere, although the delivery driver got hopelessly lost
+    and arrived apologizing, carrying boxes that had obviously been dropped.
+    """
+  words = prose.lower_ascii().replace(",", "").replace(".", "").words().list().map(w => Text(w))
+  expect unknown(words.filter(word => Set.of(word.bytes).size >= 3).join(" ")) == []
+}
+
+test "names are refused" {
+  expect find(each("london", "john", "monday", "english", "america", "google")) is none
 }
