@@ -5,6 +5,7 @@ import ./field { Foul }
 import ./letters
 import ./squad
 import ./turn { Outcome, Turn }
+import ./vocabulary { Word }
 
 pub type Tone = plain | good | goal | bad
 
@@ -25,25 +26,28 @@ pub fn on_aim(turn: Turn, aim: Aim, has_tried: Bool) -> Advice {
       text: "Type a word with three of these letters, within {field.range.with_commas()} entries.",
     }
     :unfinished(_) if not has_tried => Advice { text: "Keep typing…" }
-    :unfinished(_) | :unknown(_) => Advice {
-      text: "That isn’t in this dictionary. Try a plain form, without -s or -ed.",
-      tone: :bad,
-    }
-    :foul(target, foul) => Advice { text: on_foul(turn.ball, target, foul), tone: :bad }
-    :legal(_, outcome) => on_outcome(turn, outcome)
+    :unfinished(_) | :unknown(_) => Advice { text: "That isn’t in this dictionary.", tone: :bad }
+    :foul(target, foul) =>
+      Advice { text: on_foul(turn.ball, target, foul), tone: :bad }.about(target)
+    :legal(target, outcome) => on_outcome(turn, outcome).about(target)
   }
 }
 
-fn on_foul(ball: Entry, target: Entry, foul: Foul) -> Text {
+fn Advice.about(self, target: Word) -> Advice {
+  if target is :entry(_) { return self }
+  Advice { ..self, text: "Counts from “{word(target.place())}”. {@text}" }
+}
+
+fn on_foul(ball: Entry, target: Word, foul: Foul) -> Text {
   match foul {
     :same_word => "The ball is already on “{word(ball)}”."
     :out_of_range => {
-      excess = (target - ball).abs() - field.range
-      "“{word(target)}” is {excess.with_noun("entry", "entries")} out of range."
+      excess = (target.place() - ball).abs() - field.range
+      "“{target.text()}” is {excess.with_noun("entry", "entries")} out of range."
     }
     :too_few_letters => {
-      count = letters.shared(word(ball), word(target)).size
-      "“{word(target)}” shares {count.with_noun("letter", "letters")} with “{word(ball)}”, and needs 3."
+      count = letters.shared(word(ball), target.text()).size
+      "“{target.text()}” shares {count.with_noun("letter", "letters")} with “{word(ball)}”, and needs 3."
     }
   }
 }

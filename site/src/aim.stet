@@ -2,32 +2,28 @@
 import ./dictionary { Entry }
 import ./field { Foul }
 import ./turn { Outcome, Turn }
+import ./vocabulary { Word }
 
-pub type Aim =
-  | blank
-  | unfinished(Entry)
-  | unknown(Entry)
-  | foul(Entry, Foul)
-  | legal(Entry, Outcome)
+pub type Aim = blank | unfinished(Entry) | unknown(Entry) | foul(Word, Foul) | legal(Word, Outcome)
 
 pub fn tidy(typed: Str) -> Text { typed.trim().lower_ascii() }
 
 pub fn assess(turn: Turn, typed: Str) -> Aim {
   claim never panics
   claim if result is :legal(target, outcome) {
-    dictionary.word(target) == tidy(typed)
+    target.text() == tidy(typed)
       and field.is_legal(turn.ball, target)
-      and outcome == turn.outcome_of(target)
+      and outcome == turn.outcome_of(target.place())
   }
 
   // No good word is refused, and a bad one is refused for the rule that it breaks.
-  claim every target: Entry {
-    if dictionary.word(target) == typed or dictionary.word(target) == tidy(typed) {
+  claim every target: Word {
+    if target.text() == typed or target.text() == tidy(typed) {
       if field.is_legal(turn.ball, target) {
-        result == :legal(target, turn.outcome_of(target))
+        result == :legal(target, turn.outcome_of(target.place()))
       } else {
-        result is :foul(entry, foul)
-          and entry == target
+        result is :foul(word, foul)
+          and word == target
           and field.find_foul(turn.ball, target) == foul
       }
     }
@@ -35,19 +31,15 @@ pub fn assess(turn: Turn, typed: Str) -> Aim {
 
   text = tidy(typed)
   if text.is_empty() { return :blank }
-  target = dictionary.find(text) else {
-    place = dictionary.place_of(text)
-    return if dictionary.word(place).starts_with(text) {
-      :unfinished(place)
-    } else {
-      :unknown(place)
-    }
+  target = vocabulary.find(text) else {
+    whole = vocabulary.complete(text) else return :unknown(dictionary.place_of(text))
+    return :unfinished(whole.place())
   }
 
   if field.find_foul(turn.ball, target) is some(foul) {
     :foul(target, foul)
   } else {
-    :legal(target, turn.outcome_of(target))
+    :legal(target, turn.outcome_of(target.place()))
   }
 }
 
@@ -55,6 +47,7 @@ pub fn assess(turn: Turn, typed: Str) -> Aim {
 pub fn Aim.place(self) -> Entry? {
   match self {
     :blank => none
-    :unfinished(place) | :unknown(place) | :foul(place, _) | :legal(place, _) => place
+    :unfinished(place) | :unknown(place) => place
+    :foul(target, _) | :legal(target, _) => target.place()
   }
 }

@@ -1,31 +1,32 @@
 // The ball on the pitch, and the line that shows where a word would send it.
 import ./aim { Aim }
 import ./camera { Camera }
-import ./dictionary { Entry, word }
+import ./dictionary { word }
 import ./figures { Ball, Pin, Slip }
 import ./flight
 import ./squad { ball_y }
 import ./turn { Turn }
+import ./vocabulary { Word }
 
 // `target` is the word that it has been kicked to, if it's in the air.
-pub view MatchBall(camera: Camera, turn: Turn, target: Entry?, progress: F64) {
-  live point = if target is some(entry) {
-    flight.arc(camera, turn, entry).point(progress)
+pub view MatchBall(camera: Camera, turn: Turn, target: Word?, progress: F64) {
+  live point = if target is some(kicked) {
+    flight.arc(camera, turn, kicked.place()).point(progress)
   } else {
     (camera.x_of(turn.ball), ball_y)
   }
 
-  live below = if target is some(entry) {
-    flight.entry_below(turn, entry, progress)
+  live below = if target is some(kicked) {
+    flight.word_below(turn, kicked, progress)
   } else {
-    turn.ball
+    Word.entry(turn.ball)
   }
 
   live carried = flight.carried(turn, progress)
 
   <Pin class="match-ball" x={@point.0} y={@point.1} is_instant={progress > 0.0}>
     <Ball spin={progress * 1_080.0 * F64(turn.goal.step)}/>
-    if @below is some(entry) { <Slip text={word(entry)} transform="translate(0 19)"/> }
+    if @below is some(below) { <Slip text={below.text()} transform="translate(0 19)"/> }
     if @carried > 0 and @below is not none {
       <text class="carried" y="-26">"+{@carried.with_commas()}"</text>
     }
@@ -34,13 +35,13 @@ pub view MatchBall(camera: Camera, turn: Turn, target: Entry?, progress: F64) {
 
 pub view Preview(camera: Camera, turn: Turn, aim: Aim) {
   if aim is :legal(target, outcome) {
-    path = flight.arc(camera, turn, target)
+    path = flight.arc(camera, turn, target.place())
     <g class="preview" class.unsafe={not turn.is_good(outcome)}>
       <svg viewBox="0 0 100 100" preserveAspectRatio="none" overflow="visible">
         <path class="boot" d={path.rising_path()}/>
         <path class="breeze" d={path.falling_path()}/>
       </svg>
-      <Pin x={path.peak} y={flight.peak_y} is_instant={true}><Slip text={word(target)}/></Pin>
+      <Pin x={path.peak} y={flight.peak_y} is_instant={true}><Slip text={target.text()}/></Pin>
       <Pin x={path.end} y={ball_y} is_instant={true}>
         <ellipse class="spot" rx="15" ry="6"/>
         if outcome is :passed(entry) | :caught(entry, _) {

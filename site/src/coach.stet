@@ -9,18 +9,19 @@ pub const calls_a_match = 3
 // Picks a word from the best opening, of about five letters, since those tend to be familiar.
 pub fn suggest(turn: Turn) -> Entry? {
   claim match result {
-    some(target) => lanes.gets_through(turn, target)
-    none => every target: Entry { not lanes.gets_through(turn, target) }
+    some(target) => lanes.gets_through(turn, :entry(target))
+    none => every target: Entry { not lanes.gets_through(turn, :entry(target)) }
   }
 
   best = try lanes.openings(turn).first()
-  kicks = best.stretch.entries().filter(target => field.find_foul(turn.ball, target) is none)
+  kicks =
+    best.stretch.entries().filter(target => field.find_foul(turn.ball, :entry(target)) is none)
   prove every target in best.stretch.first..=best.stretch.last {
     best.stretch.entries()[target - best.stretch.first] == target
   }
 
   prove every target in best.stretch.first..=best.stretch.last {
-    if field.is_legal(turn.ball, target) { kicks.has(target) }
+    if field.is_legal(turn.ball, :entry(target)) { kicks.has(target) }
   }
 
   prove not kicks.is_empty()

@@ -13,7 +13,7 @@ test "the coach's word is legal, and is never caught" (
     return
   }
 
-  expect turn.kick(target).outcome() is :passed(_) | :goal
+  expect turn.kick(:entry(target)).outcome() is :passed(_) | :goal
 }
 
 test "the coach goes for goal when there's a way" {

@@ -19,7 +19,7 @@ pub fn route(play: Play) -> Text {
     :goal | :own_goal | :given_up => "goal"
   }
 
-  "{ball} → {word(target)} +{play.turn.wind.with_commas()} → {landing}"
+  "{ball} → {target.text()} +{play.turn.wind.with_commas()} → {landing}"
 }
 
 pub fn sentence(play: Play) -> Text {

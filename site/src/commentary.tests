@@ -1,4 +1,4 @@
-import ./helpers { at, sample_turn }
+import ./helpers { at, sample_turn, to }
 import ./turn { Turn }
 
 fn told(play: Play) -> Text { "{headline(play) else "-"} {sentence(play)}" }
@@ -6,14 +6,14 @@ fn told(play: Play) -> Text { "{headline(play) else "-"} {sentence(play)}" }
 test "each kind of play has its own words" {
   near_goal = Turn { ..sample_turn(), ball: at("thunder"), wind: 500 }
   in_goal = Turn { ..sample_turn(), ball: at("balance"), kicker: :keeper, wind: 11_000 }
-  expect told(sample_turn().kick(at("noble"))) == "- Poe finds a teammate."
-  expect told(sample_turn().kick(at("money"))) == "Intercepted! Murray cuts out Poe’s kick."
+  expect told(sample_turn().kick(to("noble"))) == "- Poe finds a teammate."
+  expect told(sample_turn().kick(to("money"))) == "Intercepted! Murray cuts out Poe’s kick."
   expect told(sample_turn().give_up()) == "Tackled! Poe is lost for words."
-  expect told(near_goal.kick(at("weather"))) == "Goal! Poe scores!"
-  expect told(Turn { ..near_goal, wind: 300 }.kick(at("weather")))
+  expect told(near_goal.kick(to("weather"))) == "Goal! Poe scores!"
+  expect told(Turn { ..near_goal, wind: 300 }.kick(to("weather")))
     == "Saved! Webster saves from Poe."
-  expect told(in_goal.kick(at("clean"))).starts_with("Keeper’s goal! Austen scores from")
-  expect told(in_goal.kick(at("bale"))) == "Short! Austen’s clearance drops short of the line."
-  expect told(in_goal.kick(at("able"))) == "Own goal! Austen puts it in the wrong net!"
-  expect route(in_goal.kick(at("clean"))) == "balance → clean +11,000 → goal"
+  expect told(in_goal.kick(to("clean"))).starts_with("Keeper’s goal! Austen scores from")
+  expect told(in_goal.kick(to("bale"))) == "Short! Austen’s clearance drops short of the line."
+  expect told(in_goal.kick(to("able"))) == "Own goal! Austen puts it in the wrong net!"
+  expect route(in_goal.kick(to("clean"))) == "balance → clean +11,000 → goal"
 }

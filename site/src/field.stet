@@ -1,6 +1,7 @@
 // The laws of a single kick: which words may be played, and where the ball comes down.
 import ./dictionary { Entry }
 import ./letters
+import ./vocabulary { Word }
 
 // How many entries a kick can travel before the wind takes over.
 pub const range = 1_500
@@ -42,27 +43,29 @@ pub fn End.has_in_area(self, entry: Entry) -> Bool {
 
 pub type Foul = same_word | out_of_range | too_few_letters
 
-// The rule as the brief gives it. Nothing here depends on who is kicking.
-pub spec fn is_legal(ball: Entry, target: Entry) -> Bool {
-  target != ball
-    and -1_500 <= target - ball <= 1_500
-    and letters.shared(dictionary.word(ball), dictionary.word(target)).size >= 3
+// The rule as the brief gives it. Nothing here depends on who is kicking. An extra word has its own
+// letters, and the place of the entry that it counts from.
+pub spec fn is_legal(ball: Entry, target: Word) -> Bool {
+  target.place() != ball
+    and -1_500 <= target.place() - ball <= 1_500
+    and letters.shared(dictionary.word(ball), target.text()).size >= 3
 }
 
-pub fn find_foul(ball: Entry, target: Entry) -> Foul? {
+pub fn find_foul(ball: Entry, target: Word) -> Foul? {
   claim (result is none) == is_legal(ball, target)
 
-  if target == ball { return :same_word }
-  if (target - ball).abs() > range { return :out_of_range }
-  shared = letters.shared(dictionary.word(ball), dictionary.word(target))
+  place = target.place()
+  if place == ball { return :same_word }
+  if (place - ball).abs() > range { return :out_of_range }
+  shared = letters.shared(dictionary.word(ball), target.text())
   if shared.size < letters_needed { :too_few_letters } else { none }
 }
 
 pub spec fn is_kick_toward(end: End, ball: Entry, target: Entry) -> Bool {
-  is_legal(ball, target) and (target > ball) == (end == :z)
+  is_legal(ball, :entry(target)) and (target > ball) == (end == :z)
 }
 
-// Every word that can be kicked to in the direction of `end`, from the nearest to the farthest.
+// Every entry that can be kicked to in the direction of `end`, from the nearest to the farthest.
 pub fn kicks_toward(end: End, ball: Entry) -> List<Entry> {
   claim every target: Entry { result.has(target) == is_kick_toward(end, ball, target) }
   claim every later in 0..result.size {
@@ -79,7 +82,7 @@ pub fn kicks_toward(end: End, ball: Entry) -> List<Entry> {
     }
 
     target = Entry.of(ball + end.step * distance) else break
-    if find_foul(ball, target) is none { targets.push(target) }
+    if find_foul(ball, :entry(target)) is none { targets.push(target) }
   }
 
   targets
@@ -91,7 +94,7 @@ pub fn nearest_kick(end: End, ball: Entry) -> Entry? {
 
   for distance in 1..=range {
     target = try Entry.of(ball + end.step * distance)
-    if find_foul(ball, target) is none { return target }
+    if find_foul(ball, :entry(target)) is none { return target }
   }
 
   none
@@ -109,19 +112,19 @@ const ways_out: WaysOut = List.filled_by(
 
 fn are_all_legal(targets: [Entry]) -> Bool {
   require targets.size == dictionary.size
-  claim result == every ball, target in targets { is_legal(ball, target) }
+  claim result == every ball, target in targets { is_legal(ball, :entry(target)) }
 
   for ball, target in targets {
-    if find_foul(ball, target) is not none { return false }
+    if find_foul(ball, :entry(target)) is not none { return false }
   }
 
   true
 }
 
 pub proof fn is_never_stuck(ball: Entry) {
-  claim any target: Entry { is_legal(ball, target) }
+  claim any target: Entry { is_legal(ball, :entry(target)) }
 
-  prove is_legal(ball, ways_out[ball])
+  prove is_legal(ball, :entry(ways_out[ball]))
 }
 
 pub type Landing = on(Entry) | over(End)
@@ -140,6 +143,6 @@ pub fn land(ball: Entry, target: Entry, wind: Wind) -> Landing {
 
 pub spec fn can_score(goal: End, ball: Entry, wind: Wind) -> Bool {
   any target: Entry {
-    is_legal(ball, target) and land(ball, target, wind) == :over(goal)
+    is_legal(ball, :entry(target)) and land(ball, target, wind) == :over(goal)
   }
 }

@@ -1,26 +1,26 @@
-import ./helpers { at }
+import ./helpers { at, to }
 
 test "a kick needs three different letters of the ball's word" {
-  expect find_foul(at("melon"), at("noble")) is none
-  expect find_foul(at("melon"), at("money")) is none
-  expect find_foul(at("melon"), at("name")) is none
-  expect find_foul(at("melon"), at("moon")) is none
-  expect find_foul(at("melon"), at("nook")) == :too_few_letters
-  expect find_foul(at("banana"), at("canal")) == :too_few_letters
+  expect find_foul(at("melon"), to("noble")) is none
+  expect find_foul(at("melon"), to("money")) is none
+  expect find_foul(at("melon"), to("name")) is none
+  expect find_foul(at("melon"), to("moon")) is none
+  expect find_foul(at("melon"), to("nook")) == :too_few_letters
+  expect find_foul(at("banana"), to("canal")) == :too_few_letters
 }
 
 test "the ball has to leave its word, and can't go beyond the range" {
-  expect find_foul(at("melon"), at("melon")) == :same_word
-  expect find_foul(at("melon"), at("solemn")) == :out_of_range
-  expect find_foul(at("melon"), at("element")) == :out_of_range
+  expect find_foul(at("melon"), to("melon")) == :same_word
+  expect find_foul(at("melon"), to("solemn")) == :out_of_range
+  expect find_foul(at("melon"), to("element")) == :out_of_range
 }
 
 test "the range includes its 1,500th entry, either way, and no more" {
   for ball in 5_000..5_050 {
-    expect find_foul(ball, ball + 1_500) != :out_of_range
-    expect find_foul(ball, ball - 1_500) != :out_of_range
-    expect find_foul(ball, ball + 1_501) == :out_of_range
-    expect find_foul(ball, ball - 1_501) == :out_of_range
+    expect find_foul(ball, :entry(ball + 1_500)) != :out_of_range
+    expect find_foul(ball, :entry(ball - 1_500)) != :out_of_range
+    expect find_foul(ball, :entry(ball + 1_501)) == :out_of_range
+    expect find_foul(ball, :entry(ball - 1_501)) == :out_of_range
   }
 }
 
@@ -38,7 +38,9 @@ test "the first and last words are in play, and one entry more is a goal" {
 
 test "the kicks toward a goal are all of the legal ones, nearest first" {
   ball = at(each("aardvark", "banana", "melon", "wizard", "zygote"))
-  legal = List.filled_by(dictionary.size, i => i).filter(target => find_foul(ball, target) is none)
+  legal = List
+    .filled_by(dictionary.size, i => i)
+    .filter(target => find_foul(ball, :entry(target)) is none)
   expect kicks_toward(:a, ball).reversed() + kicks_toward(:z, ball) == legal
 }
 
@@ -52,7 +54,7 @@ fn has_a_kick(ball: Entry) -> Bool {
   for distance in 1..=range {
     for end in End.all {
       target = Entry.of(ball + end.step * distance) else continue
-      if find_foul(ball, target) is none { return true }
+      if find_foul(ball, :entry(target)) is none { return true }
     }
   }
 

@@ -5,6 +5,7 @@ import ./dictionary { Entry }
 import ./field
 import ./squad { ball_y }
 import ./turn { Turn }
+import ./vocabulary { Word }
 
 // The parts of a flight, whose progress runs from 0 to 1.
 const risen = 0.28
@@ -53,8 +54,11 @@ pub fn carried(turn: Turn, progress: F64) -> Int {
   (F64(turn.wind) * share_carried(progress)).round().to_int_clamped(0, turn.wind)
 }
 
-// The entry that the ball is over, or none once it has crossed a goal line.
-pub fn entry_below(turn: Turn, target: Entry, progress: F64) -> Entry? {
+// The typed word until the wind takes the ball, then the entry that it's over, and none once it has
+// crossed a goal line.
+pub fn word_below(turn: Turn, target: Word, progress: F64) -> Word? {
   distance = carried(turn, progress)
-  Entry.of(if target > turn.ball { target + distance } else { target - distance })
+  if distance == 0 { return target }
+  from = target.place()
+  :entry(try Entry.of(if from > turn.ball { from + distance } else { from - distance }))
 }

@@ -6,10 +6,10 @@ test "a flight ends where the rules say that it lands" (
   wind: field.Wind,
 ) {
   turn = Turn { ..sample_turn(), ball, wind }
-  expect entry_below(turn, target, 0.4) == target
+  expect word_below(turn, :entry(target), 0.4) == :entry(target)
   match field.land(ball, target, wind) {
-    :on(entry) => expect entry_below(turn, target, 1.0) == entry
-    :over(_) => expect entry_below(turn, target, 1.0) is none
+    :on(entry) => expect word_below(turn, :entry(target), 1.0) == :entry(entry)
+    :over(_) => expect word_below(turn, :entry(target), 1.0) is none
   }
 }
 

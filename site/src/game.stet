@@ -9,6 +9,7 @@ import ./referee
 import ./rivals
 import ./schedule { Period }
 import ./turn { Play, Team, Turn }
+import ./vocabulary { Word }
 
 pub type Game {
   pub readonly fixture: Fixture,
@@ -19,13 +20,14 @@ pub type Game {
   rival_word: Entry?,
   rng: Rng,
 }
-  claim if @rival_word is some(target) { field.is_legal(@turn.ball, target) }
+  claim if @rival_word is some(target) { field.is_legal(@turn.ball, :entry(target)) }
   claim if @rival_word is some(target) { rivals.presses_on(@turn, target) }
   claim (@rival_word is not none) == (@turn.team == :away)
   claim referee.is_on_schedule(@fixture.format, @plays.size, @turn) and referee.is_sound(@turn)
   claim @turn.passes <= @plays.size <= @fixture.format.length()
 
 pub type OutOfTurn {}
+pub type UnknownWord {}
 
 pub fn Game.new(fixture: Fixture) -> Game {
   claim never panics
@@ -56,12 +58,18 @@ pub fn goals(plays: [Play], team: Team) -> Int {
   plays.count(play => play.scorer() == team)
 }
 
-pub type Move = kick(Entry) | give_up | defend(post: Entry)
+// An extra word is kept as it's spelled, so that adding others doesn't change a saved match.
+pub type Move = kick(Entry) | kick_extra(Text) | give_up | defend(post: Entry)
 pub Move is Json
+
+pub fn kick_to(target: Word) -> Move {
+  if target is :entry(entry) { :kick(entry) } else { :kick_extra(target.text()) }
+}
 
 pub fn Game.make(edit self, move: Move) {
   match move {
-    :kick(target) => @kick(target)
+    :kick(entry) => @kick(:entry(entry))
+    :kick_extra(text) => @kick(vocabulary.find(text) else fail UnknownWord {})
     :give_up => @give_up()
     :defend(post) => @defend(post)
   }
@@ -98,7 +106,7 @@ pub fn replay(fixture: Fixture, moves: [Move]) -> Game? {
 }
 
 // The player's kick.
-pub fn Game.kick(edit self, target: Entry) {
+pub fn Game.kick(edit self, target: Word) {
   claim succeeds == old (@is_turn_of(:home) and field.is_legal(@turn.ball, target))
   claim if fails { identical(self, old self) }
 
@@ -128,14 +136,17 @@ pub fn Game.give_up(edit self) {
 pub fn Game.defend(edit self, post: Entry) {
   claim succeeds == old @is_turn_of(:away)
   claim if succeeds { @follows(old self) } else { identical(self, old self) }
-  claim if succeeds { @plays[old @plays.size].target == old @rival_word }
+  claim if succeeds {
+    @plays[old @plays.size].target is some(:entry(target)) and old @rival_word == target
+  }
+
   claim if succeeds {
     @plays[old @plays.size].turn == old @turn.with_captain_at(post)
   }
 
   if not @is_turn_of(:away) { fail OutOfTurn {} }
   target = @rival_word else panic("the rivals choose a word as their turn begins")
-  @record(@turn.with_captain_at(post).kick(target))
+  @record(@turn.with_captain_at(post).kick(:entry(target)))
 }
 
 fn Game.record(edit self, take play: Play) {

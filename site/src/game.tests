@@ -1,4 +1,4 @@
-import ./helpers { at }
+import ./helpers { at, to }
 import ./rivals { Rival }
 
 fn new_match(seed: u32 = 1) -> Game { Game(Fixture { format: :full, rival: :concise, seed }) }
@@ -9,7 +9,7 @@ fn make_a_move(edit game: Game, choice: Size) {
   if turn.team == :away { return game.defend(choice % dictionary.size) }
   targets =
     field.kicks_toward(turn.goal, turn.ball) + field.kicks_toward(turn.goal.opposite(), turn.ball)
-  if choice % 10 == 0 { game.give_up() } else { game.kick(targets[choice % targets.size]) }
+  if choice % 10 == 0 { game.give_up() } else { game.kick(:entry(targets[choice % targets.size])) }
 }
 
 fn play_out(fixture: Fixture) -> Game {
@@ -21,9 +21,10 @@ fn play_out(fixture: Fixture) -> Game {
 
 // This works from the words themselves, and shares none of the rules' code.
 fn obeys_the_brief(play: Play) -> Bool {
-  target = play.target else return play.turn.team == :home
-  (from, to) = (dictionary.word(play.turn.ball), dictionary.word(target))
-  carried = if to > from { target + play.turn.wind } else { target - play.turn.wind }
+  kicked = play.target else return play.turn.team == :home
+  (from, typed) = (dictionary.word(play.turn.ball), kicked.text())
+  target = dictionary.words.count(word => word <= typed) - 1
+  carried = if typed > from { target + play.turn.wind } else { target - play.turn.wind }
   landed_right = match play.outcome() {
     :passed(entry) | :caught(entry, _) => entry == carried
     :goal | :own_goal => dictionary.words.get(carried) is none
@@ -31,14 +32,35 @@ fn obeys_the_brief(play: Play) -> Bool {
   }
 
   landed_right
-    and (target - play.turn.ball).abs() <= 1_500
-    and Set.of(from.bytes.filter(c => to.bytes.has(c))).size >= 3
+    and 1 <= (target - play.turn.ball).abs() <= 1_500
+    and (play.turn.team == :home or dictionary.words[target] == typed)
+    and Set.of(from.bytes.filter(c => typed.bytes.has(c))).size >= 3
 }
 
 test "both teams obey the brief from the first kick to the last" (fixture: Fixture) {
   set_time_limit(120s)
   game = play_out(fixture)
   expect game.plays.size == fixture.format.length()
+  expect game.plays.all(obeys_the_brief)
+}
+
+test "extra words obey the brief too, and leave the match as their entries would" (
+  fixture: Fixture,
+) {
+  set_time_limit(120s)
+  var game = Game(fixture), choices = random.new(fixture.seed)
+  while game.period() != :over {
+    if game.turn.team == :away {
+      game.defend(0)
+      continue
+    }
+
+    target = Word.extra(choices.below(vocabulary.extras.size))
+    by_entry = after(game, :kick(target.place()))
+    game = after(game, kick_to(target)) else continue
+    if by_entry is some(other) { expect other.turn == game.turn }
+  }
+
   expect game.plays.all(obeys_the_brief)
 }
 
@@ -53,7 +75,7 @@ test "neither team can move out of turn" {
   expect game.defend(0) fails OutOfTurn {}
   game.give_up()
   expect game.give_up() fails OutOfTurn {}
-  expect game.kick(at("lemon")) fails OutOfTurn {}
+  expect game.kick(to("lemon")) fails OutOfTurn {}
 }
 
 test "nobody can move after the final whistle" {
@@ -79,7 +101,8 @@ test "a shootout has the same turns, however it's played" (rival: Rival, seed: u
   while keen.period() != :over {
     expect keen.turn == idle.turn
     if keen.is_turn_of(:home) {
-      keen.kick(field.kicks_toward(:z, keen.turn.ball).last() else panic("there's no kick"))
+      longest = field.kicks_toward(:z, keen.turn.ball).last() else panic("there's no kick")
+      keen.kick(:entry(longest))
       idle.give_up()
     } else {
       keen.defend(keen.turn.defense.captain.middle())
@@ -98,7 +121,7 @@ fn fingerprint(format: schedule.Format, rival: Rival, seeds: u32) -> u32 {
     for play in play_out(Fixture { format, rival, seed }).plays {
       guarded = defense.Role.all.map(role => play.turn.defense.stretch(role).label())
       scorer = play.scorer()?.name else "nobody"
-      told = "{play.turn.ball} {play.target else -1} {play.turn.wind} {guarded.join(" ")} {scorer}"
+      told = "{play.turn.ball} {play.target?.place() else -1} {play.turn.wind} {guarded.join(" ")} {scorer}"
       for byte in told.bytes { hash = hash *% 31 +% u32(byte) }
     }
   }

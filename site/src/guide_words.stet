@@ -36,7 +36,8 @@ fn harmless_cuts(ball: Entry, whole: Str) -> List<Text> {
 fn gives_away(ball: Entry, text: Str) -> Bool {
   text != word(ball)
     and beginnings(text).any(
-      start => dictionary.find(start) is some(target) and field.find_foul(ball, target) is none
+      start => dictionary.find(start) is some(target)
+        and field.find_foul(ball, :entry(target)) is none
     )
 }
 

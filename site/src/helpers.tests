@@ -1,9 +1,13 @@
 import ./defense { Defense, Stretch }
 import ./dictionary { Entry }
 import ./turn { Turn }
+import ./vocabulary { Word }
 
 // The entry of a word that a test knows to be in the dictionary.
 pub fn at(word: Str) -> Entry { dictionary.find(word) else panic("{word} isn't a word") }
+
+// A word of either kind, to kick to.
+pub fn to(word: Str) -> Word { vocabulary.find(word) else panic("{word} isn't a word") }
 
 // The home team attacks Z from "melon", with a wind of 300.
 pub fn sample_turn() -> Turn {

@@ -4,6 +4,7 @@ import ./dictionary { Entry }
 import ./field
 import ./guide_words
 import ./turn { Turn }
+import ./vocabulary { Word }
 
 // A closing gale that doesn't score is `short`, wherever it comes down.
 pub type Prospect = open | guarded(Role) | short | goal
@@ -84,10 +85,10 @@ pub fn Opening.landings(self, turn: Turn) -> Stretch? {
 }
 
 // A legal kick toward the goal that would score, or land in the open while play goes on.
-pub spec fn gets_through(turn: Turn, target: Entry) -> Bool {
+pub spec fn gets_through(turn: Turn, target: Word) -> Bool {
   field.is_legal(turn.ball, target)
-    and (target > turn.ball) == (turn.goal == :z)
-    and match turn.outcome_of(target) {
+    and (target.place() > turn.ball) == (turn.goal == :z)
+    and match turn.outcome_of(target.place()) {
       :goal => true
       :passed(_) => not turn.is_closing_gale
       else => false
@@ -111,7 +112,7 @@ spec fn keeps_its_promise(turn: Turn, opening: Opening) -> Bool {
 pub fn openings(turn: Turn) -> List<Opening> {
   // No kick that gets through is left out.
   claim every target: Entry {
-    if gets_through(turn, target) {
+    if gets_through(turn, :entry(target)) {
       any opening in result { opening.stretch.has(target) }
     }
   }
@@ -128,12 +129,14 @@ pub fn openings(turn: Turn) -> List<Opening> {
   claim every opening in result {
     targets = range_list(opening.stretch.first, opening.stretch.last + 1)
     opening.words > 0
-      and opening.words == targets.count(target => field.is_legal(turn.ball, target))
+      and opening.words == targets.count(target => field.is_legal(turn.ball, :entry(target)))
   }
 
   // It has a word to kick.
   claim every opening in result {
-    any target in opening.stretch.first..=opening.stretch.last { field.is_legal(turn.ball, target) }
+    any target in opening.stretch.first..=opening.stretch.last {
+      field.is_legal(turn.ball, :entry(target))
+    }
   }
 
   // Each word that's counted does what the opening says.
@@ -176,12 +179,12 @@ pub fn openings(turn: Turn) -> List<Opening> {
 
 fn count_kicks(ball: Entry, stretch: Stretch) -> Size {
   claim every target: Entry {
-    if stretch.has(target) and field.is_legal(ball, target) { result > 0 }
+    if stretch.has(target) and field.is_legal(ball, :entry(target)) { result > 0 }
   }
 
   prove every target in stretch.first..=stretch.last {
     stretch.entries()[target - stretch.first] == target
   }
 
-  stretch.entries().count(target => field.find_foul(ball, target) is none)
+  stretch.entries().count(target => field.find_foul(ball, :entry(target)) is none)
 }

@@ -1,4 +1,4 @@
-import ./helpers { at, sample_turn }
+import ./helpers { at, sample_turn, to }
 
 test "the lanes are the defenders' stretches, moved back by the wind" {
   lanes = ahead(sample_turn())
@@ -22,7 +22,7 @@ test "the way to goal is listed first, at either end" {
 test "a guide word doesn't give the answer away" {
   for opening in openings(sample_turn()) {
     for guide in opening.label(at("melon")).split_text(" – ") {
-      expect guide.ends_with("…") or field.find_foul(at("melon"), at(guide)) is not none
+      expect guide.ends_with("…") or field.find_foul(at("melon"), to(guide)) is not none
     }
   }
 }

@@ -31,8 +31,8 @@ test "a pass comes down where the page said it would, and the defenders move" {
 test "a mistake costs nothing, and is explained" {
   (word, reason) = each(
     ("", "Type a word with three of these letters, within 1,500 entries."),
-    ("penc", "That isn’t in this dictionary. Try a plain form, without -s or -ed."),
-    ("pencils", "That isn’t in this dictionary. Try a plain form, without -s or -ed."),
+    ("penc", "That isn’t in this dictionary."),
+    ("pencilz", "That isn’t in this dictionary."),
     ("mingle", "The ball is already on “mingle”."),
     ("moon", "“moon” shares 2 letters with “mingle”, and needs 3."),
   )
@@ -70,6 +70,18 @@ test "the pitch previews the word and its landing, and the ball follows them" {
   tab.press("enter")
   wait(800ms)
   expect text_of(tab, ".match-ball text") == "pencil" and tab.count(css(".preview")) == 0
+  wait(1_700ms)
+  expect text_of(tab, ".match-ball text") == "prolong | +560"
+}
+
+test "the pitch shows an extra word as it was typed, until the wind takes the ball" {
+  tab = open_match()
+  tab.type("Your word", "pencils")
+  tab.reload()
+  expect tab.texts(css(".preview .slip")) == ["pencils", "prolong"]
+  tab.press_in("Your word", "enter")
+  wait(800ms)
+  expect text_of(tab, ".match-ball text") == "pencils"
   wait(1_700ms)
   expect text_of(tab, ".match-ball text") == "prolong | +560"
 }

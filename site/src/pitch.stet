@@ -3,17 +3,22 @@ import ./aim { Aim }
 import ./ball { MatchBall, Preview }
 import ./camera { Camera }
 import ./defense { Role }
-import ./dictionary { Entry }
+import ./dictionary
 import ./field { End }
 import ./figures { Pin, Player }
 import ./ground { Goal, Ground, Stretched }
 import ./ruler { Ruler }
 import ./squad
 import ./turn { Outcome, Team, Turn }
+import ./vocabulary { Word }
 
-pub view Pitch(camera: Camera, turn: Turn, aim: Aim, kicked: Entry?, progress: F64) {
+pub view Pitch(camera: Camera, turn: Turn, aim: Aim, kicked: Word?, progress: F64) {
   // Nobody runs for the ball until it's on its way down, or they would give the result away.
-  live outcome = if progress > 0.65 { kicked.map(target => turn.outcome_of(target)) } else { none }
+  live outcome = if progress > 0.65 {
+    kicked.map(target => turn.outcome_of(target.place()))
+  } else {
+    none
+  }
 
   <svg
     class="pitch"

@@ -33,3 +33,8 @@ pub fn kick(tab: BrowserTab, word: Str) {
 pub fn text_of(tab: BrowserTab, selector: Str) -> Text { tab.texts(css(selector)).join(" | ") }
 
 pub fn ball_word(tab: BrowserTab) -> Text { tab.texts(css(".tiles span")).join("") }
+
+pub fn advice_on(tab: BrowserTab, word: Str) -> Text {
+  tab.type("Your word", word)
+  text_of(tab, ".advice")
+}

@@ -1,4 +1,4 @@
-import ./helpers { at, sample_turn }
+import ./helpers { at, sample_turn, to }
 
 const friendly = Fixture { format: :full, rival: :pocket, seed: 0 }
 
@@ -16,13 +16,13 @@ test "the player kicks off from the center, toward Z" (seed: u32) {
 }
 
 test "after a pass the same team kicks from where it landed, and the defenders close in" {
-  turn = after(sample_turn().kick(at("noble")))
+  turn = after(sample_turn().kick(to("noble")))
   expect turn.team == :home and turn.ball == at("noble") + 300 and turn.passes == 1
   expect turn.defense.front.size() == 500 * 47 / 100
 }
 
 test "a defender who catches the ball attacks the other way from there" {
-  turn = after(Turn { ..sample_turn(), passes: 3 }.kick(at("money")))
+  turn = after(Turn { ..sample_turn(), passes: 3 }.kick(to("money")))
   expect turn.team == :away
     and turn.goal == :a
     and turn.ball == at("money") + 300
@@ -30,8 +30,8 @@ test "a defender who catches the ball attacks the other way from there" {
 }
 
 test "whoever won the ball kicks it, unless it's in his keeper's area" {
-  expect after(sample_turn().kick(at("noble"))).kicker == sample_turn().receiver()
-  expect after(sample_turn().kick(at("money"))).kicker == :front
+  expect after(sample_turn().kick(to("noble"))).kicker == sample_turn().receiver()
+  expect after(sample_turn().kick(to("money"))).kicker == :front
   expect after(Turn { ..sample_turn(), ball: at("victory") }.give_up()).kicker == :keeper
 }
 
@@ -41,14 +41,14 @@ test "a ball that's given up changes hands where it lies" {
 }
 
 test "the team that let in a goal kicks off" {
-  scored = after(Turn { ..sample_turn(), ball: at("thunder"), wind: 900 }.kick(at("water")))
+  scored = after(Turn { ..sample_turn(), ball: at("thunder"), wind: 900 }.kick(to("water")))
   expect scored.team == :away and is_central(scored)
-  blundered = after(Turn { ..sample_turn(), ball: at("balance"), wind: 900 }.kick(at("able")))
+  blundered = after(Turn { ..sample_turn(), ball: at("balance"), wind: 900 }.kick(to("able")))
   expect blundered.team == :home and is_central(blundered)
 }
 
 test "the rivals kick off the second half, toward Z" {
-  turn = after(sample_turn().kick(at("noble")), kicks: 15)
+  turn = after(sample_turn().kick(to("noble")), kicks: 15)
   expect turn.team == :away and turn.goal == :z and is_central(turn)
 }
 

@@ -64,6 +64,6 @@ spec fn is_advance(play: Play) -> Bool {
 // How far forward the word and the wind took the ball together.
 pub fn gain(play: Play) -> Int {
   target = play.target else return 0
-  kicked = (target - play.turn.ball) * play.turn.goal.step
+  kicked = (target.place() - play.turn.ball) * play.turn.goal.step
   if kicked > 0 { kicked + play.turn.wind } else { kicked - play.turn.wind }
 }

@@ -24,7 +24,7 @@ pub spec fn presses_on(turn: Turn, target: Entry) -> Bool {
 
 // Thinks of a few words at random, and takes a goal if there's one among them, or else a pass.
 pub fn Rival.choose(self, turn: Turn, edit rng: Rng) -> Entry? {
-  claim result is some(target) and field.is_legal(turn.ball, target)
+  claim result is some(target) and field.is_legal(turn.ball, :entry(target))
   claim result is some(target) and presses_on(turn, target)
 
   proof field.is_never_stuck(turn.ball)

@@ -4,7 +4,7 @@ test "a rival has a legal word wherever the ball is" (rival: Rival, ball: Entry,
   var rng = random.new(seed)
   turn = Turn { ..sample_turn(), goal: each(field.End.a, field.End.z), ball }
   target = rival.choose(turn, edit rng) else panic("no word was chosen")
-  expect field.find_foul(ball, target) is none
+  expect field.find_foul(ball, :entry(target)) is none
 }
 
 test "a rival who can't go forward passes back" {

@@ -92,7 +92,8 @@ test "every result adds one to its own count, and leaves the others as they were
 
 test "a save that breaks the rules is ignored" {
   tab = open_tab("/")
-  tab.store(:session, "match", json.encode(Match { code: "full-pocket-1", moves: [:kick(12_000)] }))
+  move: Move = each(:kick(12_000), :kick_extra("nests"), :kick_extra("pencilz"))
+  tab.store(:session, "match", json.encode(Match { code: "full-pocket-1", moves: [move] }))
   tab.reload()
   expect tab.is_visible("Full match")
 }
@@ -102,6 +103,25 @@ test "a save that has only its moves is picked up at the start of the turn" {
   tab.store(:session, "match", `{"code":"full-concise-1","moves":[],"coached":[0]}`)
   tab.reload()
   expect text_of(tab, ".shot-clock") == "45 s" and tab.count(css(".clue")) == 1
+}
+
+test "a match that was saved before there were extra words is picked up" {
+  tab = open_tab("/")
+  tab.store(
+    :session,
+    "match",
+    `{"code":"full-pocket-1","moves":[{"kick":7190},"give_up"],"coached":[],"pending":{"post":7000}}`,
+  )
+  tab.reload()
+  expect tab.texts(css(".feed i"))
+    == ["prolong could have gone to shorn", "mingle → pencil +560 → prolong"]
+  expect tab.value("Captain’s position") == "7000"
+}
+
+test "an extra word is saved as it's spelled" {
+  tab = open_match()
+  kick(tab, " Pencils")
+  expect tab.stored(:session, "match") is some(text) and text.contains(`[{"kick_extra":"pencils"}]`)
 }
 
 test "a challenge is offered even in a tab that has a match going" {

@@ -6,13 +6,14 @@ import ./overview { Overview }
 import ./pitch { Pitch }
 import ./stands { Gusts, Stands, WindSign }
 import ./turn { Turn }
+import ./vocabulary { Word }
 
 // `kicked` is the word that the ball is flying to, and `progress` runs from 0 to 1 as it does.
 // `on.point` hears the entry under the pointer while it's pressed. The children are laid on top.
 pub view Stadium(
   turn: Turn,
   aim: Aim,
-  kicked: Entry?,
+  kicked: Word?,
   progress: F64,
   is_steerable: Bool = false,
   on.point: Entry,
@@ -20,9 +21,11 @@ pub view Stadium(
 ) {
   var is_pressed = false
 
-  live lens = camera.following(turn, if aim is :legal(target, _) { target } else { kicked })
-  live has_scored =
-    progress == 1.0 and kicked is some(target) and turn.outcome_of(target) is :goal | :own_goal
+  live lens =
+    camera.following(turn, if aim is :legal(target, _) { target.place() } else { kicked?.place() })
+  live has_scored = progress == 1.0
+    and kicked is some(target)
+    and turn.outcome_of(target.place()) is :goal | :own_goal
 
   fn point(event: PointerEvent) { on.point(@lens.entry_at(event.x * 100.0 / event.width)) }
 

@@ -7,6 +7,7 @@ import ./field
 import ./fixture { Fixture }
 import ./game { Game, Move }
 import ./turn { Play, Team, Turn }
+import ./vocabulary { Word }
 
 pub type Stage {
   pub readonly game: Game,
@@ -106,8 +107,8 @@ pub fn Stage.send_captain(edit self, post: Entry) {
 // Returns false if the word is refused, or it isn't the time to kick.
 pub fn Stage.kick(edit self, typed: Str) -> Bool {
   claim result
-    == old (@can_move(:home) and any target: Entry {
-      dictionary.word(target) == aim.tidy(typed) and field.is_legal(@turn().ball, target)
+    == old (@can_move(:home) and any target: Word {
+      target.text() == aim.tidy(typed) and field.is_legal(@turn().ball, target)
     })
 
   claim if result { @has_played(old self) } else { identical(self, old self) }
@@ -119,7 +120,7 @@ pub fn Stage.kick(edit self, typed: Str) -> Bool {
       and old @preview(typed) == :legal(target, play.outcome())
   }
 
-  @preview(typed) is :legal(target, _) and @can_move(:home) and @make(:kick(target))
+  @preview(typed) is :legal(target, _) and @can_move(:home) and @make(game.kick_to(target))
 }
 
 pub fn Stage.give_up(edit self) -> Bool {

@@ -2,6 +2,7 @@
 import ./defense { Defense, Role }
 import ./dictionary { Entry }
 import ./field { End, Wind }
+import ./vocabulary { Word }
 
 // The player is always the home team.
 pub type Team = home | away
@@ -49,6 +50,7 @@ pub fn Turn.with_captain_at(self, post: Entry) -> Turn {
 
 pub type Outcome = passed(Entry) | caught(Entry, Role) | goal | own_goal | given_up
 
+// `target` is the entry that the kick counts from.
 pub fn Turn.outcome_of(self, target: Entry) -> Outcome {
   spec carried = if target > @ball { target + @wind } else { target - @wind }
   claim match result {
@@ -75,12 +77,17 @@ pub fn Turn.is_good(self, outcome: Outcome) -> Bool {
   outcome == :goal or (outcome is :passed(_) and not @is_closing_gale)
 }
 
+// The rivals keep to entries.
+pub fn Team.knows(self, word: Word) -> Bool { self == :home or word is :entry(_) }
+
 // A turn that has been taken. It has no target if the ball was given up.
-pub type Play { pub readonly turn: Turn, pub readonly target: Entry? }
+pub type Play { pub readonly turn: Turn, pub readonly target: Word? }
   // Nothing can record an illegal kick, whichever team takes it.
   claim if @target is some(target) { field.is_legal(@turn.ball, target) }
+  claim if @target is some(:extra(_)) { @turn.team == :home }
 
-pub fn Turn.kick(self, target: Entry) -> Play {
+pub fn Turn.kick(self, target: Word) -> Play {
+  proved require @team.knows(target)
   claim succeeds == field.is_legal(@ball, target)
   claim if succeeds { result.turn == self and result.target == target }
 
@@ -96,18 +103,18 @@ pub fn Turn.give_up(self) -> Play {
 
 pub fn Play.outcome(self) -> Outcome {
   claim if @target is some(target) {
-    result == @turn.outcome_of(target)
+    result == @turn.outcome_of(target.place())
   } else {
     result == :given_up
   }
 
-  if @target is some(target) { @turn.outcome_of(target) } else { :given_up }
+  if @target is some(target) { @turn.outcome_of(target.place()) } else { :given_up }
 }
 
 // The ball crosses the line that `team` is attacking.
 pub spec fn Play.scores_for(self, team: Team) -> Bool {
   attacked = if team == @turn.team { @turn.goal } else { @turn.goal.opposite() }
-  @target is some(target) and field.land(@turn.ball, target, @turn.wind) == :over(attacked)
+  @target is some(target) and field.land(@turn.ball, target.place(), @turn.wind) == :over(attacked)
 }
 
 pub fn Play.scorer(self) -> Team? {

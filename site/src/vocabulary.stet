@@ -62,4 +62,12 @@ fn find_extra(text: Str) -> Extra? {
   if extras[extra] == text { extra } else { none }
 }
 
+// The first entry that begins with `start`, or else the first extra word that does.
+pub fn complete(start: Str) -> Word? {
+  entry = dictionary.place_of(start)
+  if dictionary.word(entry).starts_with(start) { return :entry(entry) }
+  extra = try first_extra_from(start)
+  if extras[extra].starts_with(start) { :extra(extra) } else { none }
+}
+
 fn first_extra_from(text: Str) -> Extra? { Extra.of(extras.partition_point(other => other < text)) }
