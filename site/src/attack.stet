@@ -62,7 +62,7 @@ view Coach() {
   }
 
   if session.is_coached and @suggestion is some(target) {
-    <p role="status">"Coach: try " <b class="clue">{coach.clue(dictionary.word(target))}</b></p>
+    <p role="status">"Coach: try " <b class="clue">{coach.clue(target.text())}</b></p>
   } else {
     <button
       class="small"

@@ -1,32 +1,34 @@
 // Clues for a player who is stuck.
 import ./dictionary { Entry }
-import ./field
 import ./lanes
 import ./turn { Turn }
+import ./vocabulary { Word }
 
 pub const calls_a_match = 3
 
-// Picks a word from the best opening, of about five letters, since those tend to be familiar.
-pub fn suggest(turn: Turn) -> Entry? {
+// Picks an entry from the best opening that has one, or else an extra word from the best of all.
+pub fn suggest(turn: Turn) -> Word? {
   claim match result {
-    some(target) => lanes.gets_through(turn, :entry(target))
-    none => every target: Entry { not lanes.gets_through(turn, :entry(target)) }
+    some(target) => lanes.gets_through(turn, target)
+    none => every target: Word { not lanes.gets_through(turn, target) }
   }
 
-  best = try lanes.openings(turn).first()
-  kicks =
-    best.stretch.entries().filter(target => field.find_foul(turn.ball, :entry(target)) is none)
-  prove every target in best.stretch.first..=best.stretch.last {
-    best.stretch.entries()[target - best.stretch.first] == target
+  claim if result is some(:extra(_)) {
+    every entry: Entry { not lanes.gets_through(turn, :entry(entry)) }
   }
 
-  prove every target in best.stretch.first..=best.stretch.last {
-    if field.is_legal(turn.ball, :entry(target)) { kicks.has(target) }
+  openings = lanes.openings(turn)
+  for opening in openings {
+    entries = lanes.kicks_in(turn, opening.stretch).filter(target => target is :entry(_))
+    if most_familiar(entries) is some(target) { return target }
   }
 
-  prove not kicks.is_empty()
-  kicks.min_by(target => (dictionary.word(target).size - 5).abs())
+  best = try openings.first()
+  most_familiar(lanes.kicks_in(turn, best.stretch))
 }
+
+// Words of about five letters tend to be familiar.
+fn most_familiar(words: [Word]) -> Word? { words.min_by(word => (word.text().size - 5).abs()) }
 
 // Hides every third letter, as in "pe_ci_".
 pub fn clue(word: Str) -> Text {

@@ -11,7 +11,7 @@ pub fn route(play: Play) -> Text {
   ball = word(play.turn.ball)
   target = play.target else {
     missed = coach.suggest(play.turn) else return "{ball} had no way through"
-    return "{ball} could have gone to {word(missed)}"
+    return "{ball} could have gone to {missed.text()}"
   }
 
   landing = match play.outcome() {

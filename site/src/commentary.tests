@@ -17,3 +17,10 @@ test "each kind of play has its own words" {
   expect told(in_goal.kick(to("able"))) == "Own goal! Austen puts it in the wrong net!"
   expect route(in_goal.kick(to("clean"))) == "balance → clean +11,000 → goal"
 }
+
+test "a ball that's given up had no way through only if no word of either kind worked" {
+  turn = Turn { ..sample_turn(), goal: :a, ball: at("wording"), is_closing_gale: true }
+  expect route(Turn { ..turn, wind: at("teller") + 1 }.give_up())
+    == "wording could have gone to telling"
+  expect route(Turn { ..turn, wind: at("teller") }.give_up()) == "wording had no way through"
+}

@@ -2,22 +2,32 @@
 import ./defense { Stretch }
 import ./dictionary { Entry, word }
 import ./field { End }
+import ./vocabulary { Word }
 
 pub fn label(ball: Entry, lane: Stretch) -> Text {
-  "{guide(ball, lane.first, :a)} – {guide(ball, lane.last, :z)}"
+  // The extra words that count from the lane's last entry come after it.
+  last = vocabulary.counting_from(lane.last, lane.last)
+      .last_where(target => field.find_foul(ball, target) is none)
+    else Word.entry(lane.last)
+  "{guide(ball, :entry(lane.first), :a)} – {guide(ball, last, :z)}"
 }
 
-// Marks the `outward` side of a lane, which stops at `end`. The nearest harmless word gives nothing
-// away, so the end's own word is only cut short if that marks the place more closely.
-fn guide(ball: Entry, end: Entry, outward: End) -> Text {
-  var passed_over = List<Entry>(), neighbor: Entry? = end
+// Marks the `outward` side of a lane, which stops at `end`. The nearest harmless entry gives
+// nothing away, so the end's own word is only cut short if that marks the place more closely.
+fn guide(ball: Entry, end: Word, outward: End) -> Text {
+  var passed_over = List<Word>(), neighbor: Entry? = end.place()
+  if end is :extra(_) {
+    passed_over.push(end)
+    neighbor = Entry.of(end.place() + 1)
+  }
+
   while neighbor is some(entry) and gives_away(ball, word(entry)) {
-    passed_over.push(entry)
+    passed_over.push(:entry(entry))
     neighbor = Entry.of(entry + outward.step)
   }
 
   // Of cuts that are equally close, this finds the shortest.
-  cut = harmless_cuts(ball, word(end)).min_by(start => count_starting(passed_over, start))
+  cut = harmless_cuts(ball, end.text()).min_by(start => count_starting(passed_over, start))
     else panic("one letter can never be played")
   if neighbor is some(entry) and count_starting(passed_over, cut) == passed_over.size {
     word(entry)
@@ -36,8 +46,7 @@ fn harmless_cuts(ball: Entry, whole: Str) -> List<Text> {
 fn gives_away(ball: Entry, text: Str) -> Bool {
   text != word(ball)
     and beginnings(text).any(
-      start => dictionary.find(start) is some(target)
-        and field.find_foul(ball, :entry(target)) is none
+      start => vocabulary.find(start) is some(target) and field.find_foul(ball, target) is none
     )
 }
 
@@ -45,6 +54,6 @@ fn beginnings(text: Str) -> List<Text> {
   List.filled_by(text.size, i => Text(text.first_bytes(i + 1)))
 }
 
-fn count_starting(entries: [Entry], start: Str) -> Int {
-  entries.count(entry => word(entry).starts_with(start))
+fn count_starting(words: [Word], start: Str) -> Int {
+  words.count(other => other.text().starts_with(start))
 }

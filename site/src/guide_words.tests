@@ -20,6 +20,12 @@ test between {
   // "dat…" would be no closer than "data", and "dead…" would be a word to play.
   "bandage", "date", "deadly"     => "data – deaf"
 
+  // "performance" counts from "perform", and comes after it.
+  "mingle", "outhouse", "perform" => "outhouse – performer"
+
+  // "nests" can't be played, but "nestled" can.
+  "mingle", "nest", "nestle"      => "nest – net"
+
   // The first and last words have no neighbor beyond them.
   "ardor", "aardvark", "aardvark" => "a… – aback"
   "voyage", "zygote", "zygote"    => "zucchini – z…"

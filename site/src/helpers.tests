@@ -1,5 +1,6 @@
 import ./defense { Defense, Stretch }
 import ./dictionary { Entry }
+import ./field
 import ./turn { Turn }
 import ./vocabulary { Word }
 
@@ -19,4 +20,11 @@ pub fn sample_turn() -> Turn {
   }
 
   Turn { team: :home, goal: :z, ball: at("melon"), wind: 300, defense }
+}
+
+// The extra words that can be kicked to toward the goal, found by trying them all.
+pub fn extra_kicks(turn: Turn) -> List<Word> {
+  List.filled_by(vocabulary.extras.size, i => Word.extra(i)).filter(
+    word => field.find_foul(turn.ball, word) is none and (word.place() - turn.ball) * turn.goal.step > 0
+  )
 }

@@ -84,9 +84,14 @@ pub fn Opening.landings(self, turn: Turn) -> Stretch? {
   Stretch { first: try Entry.of(@stretch.first + shift), last: try Entry.of(@stretch.last + shift) }
 }
 
+// The player has both kinds of word, and the rivals only entries.
+pub spec fn can_kick(turn: Turn, target: Word) -> Bool {
+  field.is_legal(turn.ball, target) and (target is :entry(_) or turn.team == :home)
+}
+
 // A legal kick toward the goal that would score, or land in the open while play goes on.
 pub spec fn gets_through(turn: Turn, target: Word) -> Bool {
-  field.is_legal(turn.ball, target)
+  can_kick(turn, target)
     and (target.place() > turn.ball) == (turn.goal == :z)
     and match turn.outcome_of(target.place()) {
       :goal => true
@@ -111,9 +116,9 @@ spec fn keeps_its_promise(turn: Turn, opening: Opening) -> Bool {
 // Lists the best first, which is the one that gets nearest to the goal.
 pub fn openings(turn: Turn) -> List<Opening> {
   // No kick that gets through is left out.
-  claim every target: Entry {
-    if gets_through(turn, :entry(target)) {
-      any opening in result { opening.stretch.has(target) }
+  claim every target: Word {
+    if gets_through(turn, target) {
+      any opening in result { opening.stretch.has(target.place()) }
     }
   }
 
@@ -125,18 +130,9 @@ pub fn openings(turn: Turn) -> List<Opening> {
     }
   }
 
-  // Its count is exact.
+  // Its count is exact, and it has a word to kick.
   claim every opening in result {
-    targets = range_list(opening.stretch.first, opening.stretch.last + 1)
-    opening.words > 0
-      and opening.words == targets.count(target => field.is_legal(turn.ball, :entry(target)))
-  }
-
-  // It has a word to kick.
-  claim every opening in result {
-    any target in opening.stretch.first..=opening.stretch.last {
-      field.is_legal(turn.ball, :entry(target))
-    }
+    opening.words > 0 and opening.words == kicks_in(turn, opening.stretch).size
   }
 
   // Each word that's counted does what the opening says.
@@ -149,7 +145,7 @@ pub fn openings(turn: Turn) -> List<Opening> {
   var found = List<Opening>()
   for at, lane in lanes {
     invariant every done in lanes[..at] {
-      if done.prospect is :open | :goal and count_kicks(turn.ball, done.stretch) > 0 {
+      if done.prospect is :open | :goal and kicks_in(turn, done.stretch).size > 0 {
         any opening in found { opening.stretch == done.stretch }
       }
     }
@@ -164,7 +160,7 @@ pub fn openings(turn: Turn) -> List<Opening> {
     }
 
     if lane.prospect is :guarded(_) | :short { continue }
-    words = count_kicks(turn.ball, lane.stretch)
+    words = kicks_in(turn, lane.stretch).size
     if words == 0 { continue }
     opening = Opening { stretch: lane.stretch, is_goal: lane.prospect == :goal, words }
     prove is_ahead(turn, lane.stretch.first) and is_ahead(turn, lane.stretch.last)
@@ -177,14 +173,14 @@ pub fn openings(turn: Turn) -> List<Opening> {
   if turn.goal == :z { found.reversed() } else { found }
 }
 
-fn count_kicks(ball: Entry, stretch: Stretch) -> Size {
-  claim every target: Entry {
-    if stretch.has(target) and field.is_legal(ball, :entry(target)) { result > 0 }
+// Each word that the team could kick to and that counts from the stretch, once.
+pub fn kicks_in(turn: Turn, stretch: Stretch) -> List<Word> {
+  claim every target: Word {
+    result.has(target) == (stretch.has(target.place()) and can_kick(turn, target))
   }
 
-  prove every target in stretch.first..=stretch.last {
-    stretch.entries()[target - stretch.first] == target
-  }
+  claim vocabulary.are_distinct(result)
 
-  stretch.entries().count(target => field.find_foul(ball, :entry(target)) is none)
+  vocabulary.counting_from(stretch.first, stretch.last)
+    .filter(target => turn.team.knows(target) and field.find_foul(turn.ball, target) is none)
 }

@@ -1,4 +1,5 @@
-import ./helpers { at, sample_turn, to }
+import ./helpers { at, extra_kicks, sample_turn, to }
+import ./turn { Team }
 
 test "the lanes are the defenders' stretches, moved back by the wind" {
   lanes = ahead(sample_turn())
@@ -32,9 +33,9 @@ test "no guide word spells out a word that can be played, forward or back" (
   ball: Entry,
   wind: field.Wind,
 ) {
-  kicks = (field.kicks_toward(:a, ball) + field.kicks_toward(:z, ball)).map(
-    target => Text(dictionary.word(target))
-  )
+  kicks = field.End.all
+    .flat_map(end => every_kick(Turn { ..sample_turn(), goal: end, ball }))
+    .map(target => Text(target.text()))
   for opening in openings(Turn { ..sample_turn(), goal, ball, wind }) {
     for guide in opening.label(ball).split_text(" – ") {
       // The ball's own word is on the screen already.
@@ -49,23 +50,26 @@ test "the guide words take in every word that's counted" (
   ball: Entry,
   wind: field.Wind,
 ) {
-  kicks = field.kicks_toward(goal, ball)
-  for opening in openings(Turn { ..sample_turn(), goal, ball, wind }) {
+  turn = Turn { ..sample_turn(), goal, ball, wind }
+  kicks = every_kick(turn)
+  for opening in openings(turn) {
     label = opening.label(ball)
-    for target in kicks.filter(target => opening.stretch.has(target)) {
-      expect takes_in(label, dictionary.word(target))
+    for target in kicks.filter(target => opening.stretch.has(target.place())) {
+      expect takes_in(label, target.text())
     }
   }
 }
 
 test "an opening has as many words as it says, and each does what it promises" (
+  team: Team,
   goal: field.End,
   ball: Entry,
   wind: field.Wind,
 ) {
-  turn = Turn { ..sample_turn(), goal, ball, wind }
+  turn = Turn { ..sample_turn(), team, goal, ball, wind }
+  places = every_kick(turn).map(target => target.place())
   for opening in openings(turn) {
-    kicks = field.kicks_toward(goal, ball).filter(target => opening.stretch.has(target))
+    kicks = places.filter(target => opening.stretch.has(target))
     expect kicks.size == opening.words and opening.words > 0
     for target in kicks {
       expect if opening.is_goal {
@@ -75,6 +79,11 @@ test "an opening has as many words as it says, and each does what it promises" (
       }
     }
   }
+}
+
+fn every_kick(turn: Turn) -> List<Word> {
+  entries = field.kicks_toward(turn.goal, turn.ball).map(entry => Word.entry(entry))
+  if turn.team == :home { entries + extra_kicks(turn) } else { entries }
 }
 
 // Reads a pair of guide words as README.md says to.

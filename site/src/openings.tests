@@ -1,13 +1,14 @@
 import test_tabs { BrowserTab, css }
-import ./playing { ball_word, open_match, settle, stand_still, text_of }
+import ./vocabulary
+import ./playing { advice_on, ball_word, open_match, settle, stand_still, text_of }
 
 with test_tabs
 
 test "the open lanes are listed longest first, with how many words each has" {
   tab = open_match()
   expect tab.texts(css(".lane i"))
-    == ["plen… – possibly", "outhouse – petrel", "norm – offhand", "mingle – myth"]
-  expect tab.texts(css(".lane small")) == ["33 words", "84 words", "45 words", "148 words"]
+    == ["plen… – possibly", "outhouse – petrel", "norm – office", "mingle – myth"]
+  expect tab.texts(css(".lane small")) == ["213 words", "667 words", "209 words", "832 words"]
   expect tab.count(css(".lane.chosen")) == 0
   tab.type("Your word", "pe")
   expect text_of(tab, ".lane.chosen i") == "outhouse – petrel"
@@ -34,7 +35,7 @@ test "clicking a gap sends the captain into it" {
 
 test "in a closing gale only the way to goal is listed, and there's no captain to move" {
   tab = open_match("shootout-pocket-3")
-  expect text_of(tab, ".lane small") == "17 words to score"
+  expect text_of(tab, ".lane small") == "70 words to score"
   tab.click("Give up the ball")
   settle()
   expect text_of(tab, ".lane i") == "Your goal" and tab.count(css("input")) == 0
@@ -63,9 +64,9 @@ test "the captain goes back into line after each kick" {
 
 test "every word that scores in a gale is counted, and lights the lane" {
   tab = open_match("shootout-pocket-5")
-  expect ball_word(tab) == "anthem" and counts(tab) == ["16 words to score"]
+  expect ball_word(tab) == "anthem" and counts(tab) == ["162 words to score"]
   for word in ["contact", "content", "convert"] {
-    expect lit_by(tab, word) == ["16 words to score"]
+    expect lit_by(tab, word) == ["162 words to score"]
   }
 
   expect lit_by(tab, "consumer").is_empty()
@@ -73,8 +74,8 @@ test "every word that scores in a gale is counted, and lights the lane" {
 
 test "the words at both ends of a lane light it" {
   tab = open_match("shootout-pocket-3")
-  expect ball_word(tab) == "bandage" and counts(tab) == ["17 words to score"]
-  for word in ["date", "deadly"] { expect lit_by(tab, word) == ["17 words to score"] }
+  expect ball_word(tab) == "bandage" and counts(tab) == ["70 words to score"]
+  for word in ["date", "deadly"] { expect lit_by(tab, word) == ["70 words to score"] }
 }
 
 test "a guide word can't be copied out and kicked" {
@@ -88,10 +89,47 @@ test "a guide word can't be copied out and kicked" {
 
 test "every word that lands in the open is counted, and lights its own lane" {
   tab = open_match()
-  expect counts(tab) == ["33 words", "84 words", "45 words", "148 words"]
-  for word in ["plenty", "possible"] { expect lit_by(tab, word) == ["33 words"] }
-  for word in ["mini", "mystique"] { expect lit_by(tab, word) == ["148 words"] }
+  expect counts(tab) == ["213 words", "667 words", "209 words", "832 words"]
+  for word in ["plenty", "possible"] { expect lit_by(tab, word) == ["213 words"] }
+  for word in ["mini", "mystique"] { expect lit_by(tab, word) == ["832 words"] }
   expect lit_by(tab, "nimble").is_empty()
+}
+
+test "an extra word lights the lane of the entry that it counts from" {
+  tab = open_match()
+  expect lit_by(tab, "performance") == [counts(tab)[1]] and counts(tab).size == 4
+
+  // This one comes after "offhand", which is the lane's last entry.
+  expect lit_by(tab, "offhandedly") == [counts(tab)[2]]
+  expect lit_by(tab, "mingled").is_empty()
+}
+
+test "a lane is listed though only an extra word works in it, and the coach prefers an entry" {
+  tab = open_match("full-pocket-26", is_muted: true)
+  stand_still(tab, 5)
+  expect ball_word(tab) == "cozy" and tab.texts(css(".lane i"))[0] == "fitness – flit"
+  expect lit_by(tab, "flamboyance") == ["1 word"]
+  expect text_of(tab, ".good-advice").starts_with("Counts from “flaky”. Lands in the open")
+  tab.click("Ask the coach (3 left)")
+  expect text_of(tab, ".clue") == "ec_lo_y"
+}
+
+test "a gale's lane counts the extra words that score, and its guide words take them in" {
+  set_time_limit(120s)
+  tab = open_match("shootout-pocket-1")
+  expect text_of(tab, ".lane i") == "data – death"
+  scoring = vocabulary.extras
+    .filter(word => "dart" < word < "deb")
+    .filter(word => advice_on(tab, word).ends_with("Shoot!"))
+  expect counts(tab) == ["{15 + scoring.size} words to score"]
+  for word in ["databases", "dates", "daughters", "deadlines", "dearest"] {
+    expect scoring.has(word)
+  }
+
+  (first, some(last)) = text_of(tab, ".lane i").cut_text(" – ") else panic("not a pair")
+  expect scoring.all(word => first < word < last)
+  expect advice_on(tab, first) == "“data” shares 2 letters with “banister”, and needs 3."
+  expect advice_on(tab, last) == "“death” is 3 entries out of range."
 }
 
 test "every word that the rivals could score with is counted" {

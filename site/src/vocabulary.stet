@@ -48,6 +48,31 @@ pub fn Word.place(self) -> Entry {
   }
 }
 
+// Every word that counts from one of these entries, once. The entries come first, and then the extra
+// words in alphabetical order.
+pub fn counting_from(first: Entry, last: Entry) -> List<Word> {
+  require first <= last
+  claim every word: Word { result.has(word) == (first <= word.place() <= last) }
+  claim are_distinct(result)
+
+  (start, end) = (extras_before(first), extras_before(last + 1))
+  List.filled_by(last + 1 - first, i => Word.entry(first + i))
+    + List.filled_by(end - start, i => Word.extra(start + i))
+}
+
+pub spec fn are_distinct(words: [Word]) -> Bool {
+  every later in 0..words.size { every earlier in 0..later { words[earlier] != words[later] } }
+}
+
+// How many extra words count from an entry before `place`.
+fn extras_before(place: Size) -> Size {
+  claim result <= extras.size
+  claim every extra: Extra { (extra < result) == (Word.extra(extra).place() < place) }
+
+  entry = Entry.of(place) else return extras.size
+  extras.partition_point(other => other < dictionary.word(entry))
+}
+
 pub fn find(text: Str) -> Word? {
   claim every word: Word { (result == word) == (word.text() == text) }
 
