@@ -12,3 +12,7 @@ form button { height: 3rem; padding-inline: 1.5rem; font-size: 1.1rem; }
 .goal-advice { color: var(--golden); font-weight: 700; }
 .bad-advice { color: var(--bad); }
 .clue { font: 700 1.2rem var(--font-heading); letter-spacing: 0.2em; }
+
+@media (max-width: 420px) {
+  input.long { font-size: 1.05rem; }
+}

@@ -28,6 +28,7 @@ pub view Attack() {
     <form on.submit={session.kick()}>
       <input
         id="word"
+        class.long={session.typed.size > 12}
         aria-label="Your word"
         aria-describedby="advice"
         placeholder="your word"

@@ -27,5 +27,13 @@
 .leather circle { fill: white; }
 .leather circle, .leather path { stroke: var(--ink); stroke-width: 1.3; }
 
+.in-view {
+  translate: clamp(
+    var(--reach) - var(--x) / var(--figure-scale),
+    0px,
+    (100% - var(--x)) / var(--figure-scale) - var(--reach)
+  );
+}
+
 .slip rect { fill: var(--slip, var(--paper)); stroke: var(--ink); stroke-width: 1.2; }
 .slip text { fill: var(--ink); font: 700 17px var(--font-heading); text-anchor: middle; }

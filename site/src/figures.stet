@@ -54,12 +54,15 @@ pub view Ball(spin: F64 = 0.0) {
   </g>
 }
 
-// A word on a slip of paper, centered on the origin.
-pub view Slip(text: Str, ...g) {
+// A word on a slip of paper, in a pin that's at `x`. It's centered there, unless that would put it
+// over the edge of the picture.
+pub view Slip(text: Str, x: F64, ...g) {
   live width = text.char_count() * 9 + 18
 
   <g class="slip" ...>
-    <rect x={-@width / 2} y="-12" width={@width} height="24" rx="4"/>
-    <text y="5.5">{text}</text>
+    <g class="in-view" style.--x="{x.round_to(2)}%" style.--reach="{@width / 2 + 2}px">
+      <rect x={-@width / 2} y="-12" width={@width} height="24" rx="4"/>
+      <text y="5.5">{text}</text>
+    </g>
   </g>
 }

@@ -2,6 +2,7 @@
 import widgets/dialog
 import ./dictionary
 import ./field
+import ./vocabulary
 
 pub view Laws(on.close) {
   <dialog.Dialog aria-label="Laws of the game" on.close={on.close()}>
@@ -31,7 +32,12 @@ pub view Laws(on.close) {
         "A match has thirty kicks, and then a gale for each keeper."
       </Law>
       <Law term="dictionary">
-        "It has {dictionary.size.with_commas()} words in American spelling, with no names and few plurals."
+        "Its {dictionary.size.with_commas()} entries make up the field. It’s in American spelling, and has no names."
+      </Law>
+      <Law term="extra word">
+        "You can also kick to {vocabulary.extras.size.with_commas()} words that take up no room on the field, such as "
+        "“pencils”. Each counts from the last entry before it, whichever way you kick, and that can’t be "
+        "the ball’s. The three letters must be in the word that you type. The rivals keep to entries."
       </Law>
     </dl>
     <footer><button class="primary" on.click={on.close()}>"Back to the match"</button></footer>

@@ -145,6 +145,12 @@ test "reading the laws leaves a half-typed word as it was" {
   expect tab.count(css("dialog")) == 0 and tab.value("Your word") == "pen"
 }
 
+test "the laws explain extra words" {
+  tab = open_match()
+  tab.click("Laws of the game")
+  expect tab.has_text(css("dialog"), "Each counts from the last entry before it")
+}
+
 test "the sound stays off once it's turned off" {
   tab = open_match()
   expect tab.attribute("Sound", "aria-pressed") == "true"
