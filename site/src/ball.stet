@@ -26,7 +26,9 @@ pub view MatchBall(camera: Camera, turn: Turn, target: Word?, progress: F64) {
 
   <Pin class="match-ball" x={@point.0} y={@point.1} is_instant={progress > 0.0}>
     <Ball spin={progress * 1_080.0 * F64(turn.goal.step)}/>
-    if @below is some(below) { <Slip text={below.text()} x={@point.0} transform="translate(0 19)"/> }
+    if @below is some(below) {
+      <Slip text={below.text()} x={@point.0} transform="translate(0 19)"/>
+    }
     if @carried > 0 and @below is not none {
       <text class="carried" y="-26">"+{@carried.with_commas()}"</text>
     }
@@ -41,7 +43,9 @@ pub view Preview(camera: Camera, turn: Turn, aim: Aim) {
         <path class="boot" d={path.rising_path()}/>
         <path class="breeze" d={path.falling_path()}/>
       </svg>
-      <Pin x={path.peak} y={flight.peak_y} is_instant={true}><Slip text={target.text()} x={path.peak}/></Pin>
+      <Pin x={path.peak} y={flight.peak_y} is_instant={true}>
+        <Slip text={target.text()} x={path.peak}/>
+      </Pin>
       <Pin x={path.end} y={ball_y} is_instant={true}>
         <ellipse class="spot" rx="15" ry="6"/>
         if outcome is :passed(entry) | :caught(entry, _) {

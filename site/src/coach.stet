@@ -18,8 +18,20 @@ pub fn suggest(turn: Turn) -> Word? {
   }
 
   openings = lanes.openings(turn)
-  for opening in openings {
+  for at, opening in openings {
+    invariant every done in openings[..at] {
+      every entry: Entry {
+        not (done.stretch.has(entry) and lanes.can_kick(turn, :entry(entry)))
+      }
+    }
+
     entries = lanes.kicks_in(turn, opening.stretch).filter(target => target is :entry(_))
+    prove every entry: Entry {
+      if opening.stretch.has(entry) and lanes.can_kick(turn, :entry(entry)) {
+        entries.has(:entry(entry))
+      }
+    }
+
     if most_familiar(entries) is some(target) { return target }
   }
 

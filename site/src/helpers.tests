@@ -24,7 +24,10 @@ pub fn sample_turn() -> Turn {
 
 // The extra words that can be kicked to toward the goal, found by trying them all.
 pub fn extra_kicks(turn: Turn) -> List<Word> {
-  List.filled_by(vocabulary.extras.size, i => Word.extra(i)).filter(
-    word => field.find_foul(turn.ball, word) is none and (word.place() - turn.ball) * turn.goal.step > 0
-  )
+  List
+    .filled_by(vocabulary.extras.size, i => Word.extra(i))
+    .filter(
+      word => field.find_foul(turn.ball, word) is none
+        and (word.place() - turn.ball) * turn.goal.step > 0
+    )
 }

@@ -135,7 +135,11 @@ pub fn openings(turn: Turn) -> List<Opening> {
     opening.words > 0 and opening.words == kicks_in(turn, opening.stretch).size
   }
 
-  // Each word that's counted does what the opening says.
+  // Nothing is counted but kicks that get through, and each does what the opening says.
+  claim every opening in result {
+    every target in kicks_in(turn, opening.stretch) { gets_through(turn, target) }
+  }
+
   claim every opening in result { keeps_its_promise(turn, opening) }
 
   // A closing gale lists only the way to goal.

@@ -48,20 +48,40 @@ pub fn Word.place(self) -> Entry {
   }
 }
 
-// Every word that counts from one of these entries, once. The entries come first, and then the extra
-// words in alphabetical order.
+// Every word that counts from one of these entries, once. The entries come first, and then the
+// extra words in alphabetical order.
 pub fn counting_from(first: Entry, last: Entry) -> List<Word> {
   require first <= last
   claim every word: Word { result.has(word) == (first <= word.place() <= last) }
   claim are_distinct(result)
 
   (start, end) = (extras_before(first), extras_before(last + 1))
-  List.filled_by(last + 1 - first, i => Word.entry(first + i))
-    + List.filled_by(end - start, i => Word.extra(start + i))
+  var words = List<Word>()
+  for entry in first..=last {
+    invariant every word: Word {
+      words.has(word) == (word is :entry(done) and first <= done < entry)
+    }
+
+    invariant are_distinct(words)
+
+    words.push(:entry(entry))
+  }
+
+  for extra in start..end {
+    invariant every done: Entry { words.has(:entry(done)) == (first <= done <= last) }
+    invariant every done: Extra { words.has(:extra(done)) == (start <= done < extra) }
+    invariant are_distinct(words)
+
+    words.push(:extra(extra))
+  }
+
+  words
 }
 
 pub spec fn are_distinct(words: [Word]) -> Bool {
-  every later in 0..words.size { every earlier in 0..later { words[earlier] != words[later] } }
+  every later in 0..words.size {
+    every earlier in 0..later { words[earlier] != words[later] }
+  }
 }
 
 // How many extra words count from an entry before `place`.
