@@ -35,6 +35,18 @@ The 12,111 words of the field are its *entries*. The dictionary also has *extra 
 - **The rivals keep to entries,** and the winds, defenders and gaps are worked out from entries alone.
   So a link gives the match that it always has to a player who types only entries.
 
+There are 36,620 extra words. No dictionary was to hand, so they were written from memory, in two
+lists. entry_forms.txt marks each entry with the endings that English gives it, and spells out the
+irregular forms. more_words.txt does the same for some 10,000 other words, about half of which have ten
+letters or more. The build spells the regular forms from those marks, and leaves out any that's an
+entry or has fewer than three different letters. The gaps were then looked for by running software
+manuals through the result, but it hasn't been checked against a published dictionary.
+
+It's likely to lack technical terms, slang, new coinages, rarer compounds, second spellings such as
+"cancelled", and words made freely with un-, re-, -ness or -er. It also lacks the forms of a word's
+rarer uses, such as a noun that's used as a verb, or the plural of one like "gravel". A few of the forms
+that it has are sure to be rare.
+
 ### Reading the guide words
 
 Each of your lanes has two guide words, and every word that it counts lies between them in
@@ -82,7 +94,7 @@ In open play, a gale that lands in the open is a pass like any other.
 
 ## What the brief left open
 
-- The range is 1,500 entries, forward or back, and the ball has to leave its word.
+- The range is 1,500 entries, forward or back, and the ball has to leave its entry.
 - The three letters have to be different ones, so "banana" and "canal" share only two. A word with
   fewer than three different letters, such as "zoo", could never be played, and isn't in the list.
 - The wind carries the ball on in the direction that it was kicked, so a back pass can be an own goal.
@@ -91,23 +103,25 @@ In open play, a gale that lands in the open is a pass like any other.
 - The rivals have to kick, even from a dead end. From "ajar" toward Z that's always an own goal, and
   so it is from "wax" toward A in a wind of 460 or more.
 - A defender may go back to an old stretch after the ball has changed hands.
-- The word list was written for this game. It's in American spelling, has few plurals or other
-  endings, and is sure to lack some ordinary words. A word that's refused costs nothing.
+- The word lists were written for this game. They're in American spelling, have no names, and are sure
+  to lack some ordinary words. A word that's refused costs nothing.
 
 ## The rules that it keeps
 
 These are proved, for calls that return:
 
 - **Both teams obey the same range and letter rules.** No kick by either team can be recorded unless
-  it's to another word, within 1,500 entries, that has three different letters of the ball's.
-- **Every legal word is accepted** when the player is to kick and it's typed as the dictionary
-  spells it. A refused word leaves the match as it was.
-- **The ball is never stuck.** Every word has a legal kick. The rivals always take one, and pass back
-  only if no word goes forward.
-- **The ball lands exactly the announced number of entries from the typed word,** unless it crosses a
-  goal line. It's caught just when it lands in a defender's stretch. The next kick is taken from
-  there, by the team that has won it, and a ball that's given up changes hands where it lies. Half
-  time and the closing gales start afresh.
+  its word has three different letters of the ball's, and counts from another entry that's at most
+  1,500 away. None of the rivals' can be to an extra word.
+- **An extra word counts from the last entry before it,** and an entry from itself.
+- **Every legal word of either kind is accepted** when the player is to kick and it's typed as the
+  dictionary spells it, and nothing else is. A refused word leaves the match as it was.
+- **The ball is never stuck.** Every entry has a legal kick. The rivals always take one, and pass back
+  only if no entry goes forward.
+- **The ball lands exactly the announced number of entries from the one that the typed word counts
+  from,** unless it crosses a goal line. It's caught just when it lands in a defender's stretch. The
+  next kick is taken from there, by the team that has won it, and a ball that's given up changes
+  hands where it lies. Half time and the closing gales start afresh.
 - **A kick scores just when the ball crosses a line,** and for the team that's attacking that line.
   The score counts just those kicks, and the team with more of them wins.
 - **A match keeps to its schedule.** The player attacks Z and the rivals A, until they change ends
@@ -122,7 +136,7 @@ These are proved, for calls that return:
 - **Every defender moves after every kick** that leaves his team defending: one end of his stretch,
   at least, is at another entry. When the ball changes hands, nothing compares the new defenders with
   where they last stood. The keeper always guards the last word before his line.
-- **A gale can always be scored from,** with a legal word. It blows only for a keeper in his own
+- **A gale can always be scored from,** with a legal entry. It blows only for a keeper in his own
   area, and every closing kick has one.
 - **The preview is true.** When typed text is judged a legal kick, it is one, and kicking it has the
   outcome that was given.
@@ -130,11 +144,12 @@ These are proved, for calls that return:
   open, only the way to goal is listed, and the words in that lane are just the ones ahead that the
   wind carries over. A turn is a closing gale just when the schedule says so.
 - **The lanes and gaps are complete** until the captain is moved. For either team, every legal
-  forward kick that would score, or land in the open in open play, is in exactly one, and the one
-  nearest the goal comes first. Each count is exact and at least one. Every word that's counted does
-  what its lane says, and a gap takes in all of its kicks' landings.
+  forward kick that would score, or land in the open in open play, is counted in exactly one, and
+  nothing else is. That's both kinds of word for the player, and entries for the rivals. The one
+  nearest the goal comes first, and each count is at least one. Every word that's counted does what
+  its lane says, and a gap takes in all of its kicks' landings.
 - **The coach's word works.** It's a legal forward kick that scores, or lands in the open in open
-  play, and he has one whenever there is one.
+  play, and he has one whenever there is one. It's an extra word only if no entry works.
 - **A match's moves lead back to it.** Playing them again from its code gives the very same match,
   including a kick that was still in the air.
 - **The longest kick in the report** is the player's biggest gain with a pass or a goal, and is never
@@ -144,12 +159,13 @@ These are proved, for calls that return:
   or its last kick has been played. That `session` has the tab's match is only tested.
 - **The rules never panic** while they set up a match, judge a move or judge typed text.
 
-Those proofs rely on four facts about words.txt, which the build checks and stops without:
+Those proofs rely on five facts about the word lists, which the build checks and stops without:
 
-- It has 12,111 words, in lower case and in order, with none twice.
-- Every word has a legal kick.
-- Every word that a kickoff can be taken from is near the middle.
-- Every word that a closing gale can start from is in the keeper's area, and has a kick forward.
+- words.txt has 12,111 entries, in lower case and in order, with none twice.
+- Every entry has a legal kick to another.
+- Every entry that a kickoff can be taken from is near the middle.
+- Every entry that a closing gale can start from is in the keeper's area, and has a kick forward.
+- The extra words are in lower case and in order, and each comes after the first entry and isn't one.
 
 But for that yes, the proofs stop at `stage`, which says what turn is on show. None covers how
 `session` hands that turn to the views, or what the views draw. These are only tested:
@@ -158,15 +174,19 @@ But for that yes, the proofs stop at `stage`, which says what turn is on show. N
   show. One page test referees three whole matches from the screen alone. Others read back the
   figures, lanes and commentary, and measure the drawing in Chromium.
 - How many entries short a miss is said to fall, the color of its arc, and where the flag stands.
-- That capitals and spaces around a word are ignored, and that the longest word fits in the box.
+- That capitals and spaces around a word are ignored, and that the longest word fits in the box and
+  on a phone.
+- The spelling of the regular forms, and "Counts from" and "Keep typing…" in the advice. That the extra
+  words are real ones is tested only on samples.
 - How strong a breeze is, how often a keeper has a gale in open play, and how many words score in it.
 - Where the outfield defenders line up, when the captain can be moved, that he can get to wherever
   the rivals' kick lands, and which of their legal words they choose.
 - The stops between periods, the clock, the shot clock, the coach's three clues, and the report's
   counts of interceptions and keeper's goals.
 - Writing the match and the results to the browser's storage and reading them back, after a reload or
-  Back. Also that each result is counted once and as what it was, that a link gives the match that it
-  always has, and that a shootout has the same gales however it's played.
+  Back, or from before there were extra words. Also that each result is counted once and as what it
+  was, that a link gives the match that it always has, and that a shootout has the same gales however
+  it's played.
 - The guide words, and which lane lights up.
 
 Nothing checks how the sounds sound.
@@ -174,13 +194,17 @@ Nothing checks how the sounds sound.
 ## The code
 
 It's all in site/src. The rules have no vars or views, and build on each other in this order:
-`dictionary`, `letters`, `field`, `defense`, `weather`, `turn`, `rivals`, `schedule`, `referee` and
-`game`. `lanes`, `guide_words`, `aim`, `advice`, `coach`, `commentary` and `report` explain a turn or
-a match, and `camera`, `flight` and `squad` lay out its picture. `stage` is a match as it's shown,
-`session` has that and the rest of the state, and `saved` keeps it. Buttons start and leave a match
-through `ask`. The views start at `app`, which shows `menu` or `match_screen`.
+`dictionary`, `endings`, `vocabulary`, `letters`, `field`, `defense`, `weather`, `turn`, `rivals`,
+`schedule`, `referee` and `game`. `lanes`, `guide_words`, `aim`, `advice`, `coach`, `commentary` and
+`report` explain a turn or a match, and `camera`, `flight` and `squad` lay out its picture. `stage` is
+a match as it's shown, `session` has that and the rest of the state, and `saved` keeps it. Buttons start
+and leave a match through `ask`. The views start at `app`, which shows `menu` or `match_screen`.
 
-After editing words.txt, set `dictionary.size` to its new length. The build then checks the four facts
+To add a word or a form, edit more_words.txt or entry_forms.txt, whose marks endings.stet explains.
+That changes no link and no saved match, though some tests give a lane's count. Removing a word loses
+any saved match in which it was kicked to.
+
+After editing words.txt, set `dictionary.size` to its new length. The build then checks the facts
 above. Many tests name words and entries, and the menu describes one particular kick, so those will
 need another look too.
 

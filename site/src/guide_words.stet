@@ -16,6 +16,8 @@ pub fn label(ball: Entry, lane: Stretch) -> Text {
 // nothing away, so the end's own word is only cut short if that marks the place more closely.
 fn guide(ball: Entry, end: Word, outward: End) -> Text {
   var passed_over = List<Word>(), neighbor: Entry? = end.place()
+
+  // Only a lane's last word can be an extra one, and the entry that it counts from comes before it.
   if end is :extra(_) {
     passed_over.push(end)
     neighbor = Entry.of(end.place() + 1)

@@ -16,7 +16,7 @@ pub table Rival | title: Str          | ideas: Size | cover: Int | seconds: Int?
 // In a gale only the longest kicks are worth a thought.
 const gale_shortlist = 120
 
-// They only pass back if no word goes forward.
+// They only pass back if no entry goes forward.
 pub spec fn presses_on(turn: Turn, target: Entry) -> Bool {
   field.is_kick_toward(turn.goal, turn.ball, target)
     or every other: Entry { not field.is_kick_toward(turn.goal, turn.ball, other) }

@@ -13,7 +13,7 @@ pub fn breeze(edit rng: Rng) -> Wind {
   10 * rng.between(20, strongest_breeze / 10)
 }
 
-// A wind that carries just the few longest kicks over the line. It's none if no word goes forward.
+// A wind that carries just the few longest kicks over the line. It's none if no entry goes forward.
 pub fn gale(goal: End, ball: Entry, edit rng: Rng) -> Wind? {
   claim (result is none) == every target: Entry { not field.is_kick_toward(goal, ball, target) }
   claim if result is some(wind) { field.can_score(goal, ball, wind) }
