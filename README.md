@@ -32,8 +32,13 @@ The 12,111 words of the field are its *entries*. The dictionary also has *extra 
   from, and the pitch, the commentary and the report show the word that you typed.
 - **Your lanes count both kinds of word.** The coach gives an entry if one works in any lane, and
   otherwise an extra word.
-- **The rivals keep to entries,** and the winds, defenders and gaps are worked out from entries alone.
-  So a link gives the match that it always has to a player who types only entries.
+- **Pocket Rovers and Concise City keep to entries.**
+- **Unabridged United show off,** on every kick. They choose an entry as the others do, and then play
+  the longest legal word that counts from it: "illusionists" for "illusion", or "stethoscopes" for
+  "sternum". Of words with as many letters they take the first in alphabetical order, so the entry
+  wins a tie. The pitch and the commentary show that word, and the ball flies as it would from the entry.
+- **The winds, defenders and gaps are worked out from entries alone,** against any rivals. So for the
+  same moves, a link gives the winds, defenders, landings and score that it always has.
 
 There are 36,620 extra words. No dictionary was to hand, so they were written from memory, in two
 lists. entry_forms.txt marks each entry with the endings that English gives it, and spells out the
