@@ -3,14 +3,16 @@ import random { Rng }
 import ./dictionary { Entry }
 import ./field
 import ./turn { Turn }
+import ./vocabulary { Word }
 import ./weather
 
 // `ideas` is how many words a team thinks of for each kick, and `cover` is how much of the grass
-// its defenders begin by guarding. `seconds` is how long it leaves the player to think.
-pub table Rival | title: Str          | ideas: Size | cover: Int | seconds: Int? {
-  pocket        | "Pocket Rovers"     | 3           | 35         | none
-  concise       | "Concise City"      | 6           | 50         | 45
-  unabridged    | "Unabridged United" | 14          | 62         | 25
+// its defenders begin by guarding. `seconds` is how long it leaves the player to think. A
+// team that `shows_off` uses extra words.
+pub table Rival | title: Str          | ideas: Size | cover: Int | seconds: Int? | shows_off: Bool {
+  pocket        | "Pocket Rovers"     | 3           | 35         | none          | false
+  concise       | "Concise City"      | 6           | 50         | 45            | false
+  unabridged    | "Unabridged United" | 14          | 62         | 25            | true
 }
 
 // In a gale only the longest kicks are worth a thought.
@@ -45,4 +47,16 @@ fn shortlist(turn: Turn) -> List<Entry> {
   } else {
     forward
   }
+}
+
+// The word that they play, once they've chosen the entry that it's to count from.
+pub fn Rival.word_for(self, ball: Entry, chosen: Entry) -> Word {
+  proved require field.is_legal(ball, :entry(chosen))
+
+  if not @shows_off { return :entry(chosen) }
+
+  // A longer word may lack the three letters that the entry has.
+  legal =
+    vocabulary.counting_from(chosen, chosen).filter(word => field.find_foul(ball, word) is none)
+  legal.min_by(word => (-word.text().size, word.text())) else panic("the entry itself is legal")
 }

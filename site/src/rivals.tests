@@ -27,3 +27,52 @@ test "a bigger dictionary finds the goal more often" {
   goals = Rival.all.map(goals_in_100_shots)
   expect 0 < goals[0] < goals[1] < goals[2] < 100
 }
+
+fn unabridged_word(ball: Str, chosen: Str) -> Text {
+  expect field.find_foul(at(ball), :entry(at(chosen))) is none
+  Rival.unabridged.word_for(at(ball), at(chosen)).text()
+}
+
+test unabridged_word {
+  "mingle", "illusion" => "illusionists"
+
+  // It needn't be a form of the entry, and the last entry has extra words too.
+  "utensil", "sternum" => "stethoscopes"
+  "voyage", "zygote"   => "zygotes"
+
+  // No other word counts from "going", and "dears" is shorter.
+  "highland", "going"  => "going"
+  "frailty", "dearly"  => "dearly"
+
+  // "implausibly" and "audibly" are as long, but come later.
+  "mileage", "implant" => "implausible"
+  "build", "audible"   => "audible"
+
+  // "stethoscopes" has only two of the letters of "summer", and "implausible" one of "hint".
+  "summer", "sternum"  => "stevedores"
+  "hint", "implant"    => "implanting"
+}
+
+// This works from the words themselves, and shares none of the rules' code.
+fn longest_from(ball: Str, chosen: Entry) -> Text {
+  next = dictionary.words.get(chosen + 1) else "~"
+  var longest = copy dictionary.words[chosen]
+  for extra in vocabulary.extras.filter(word => dictionary.words[chosen] < word < next) {
+    shared = Set.of(ball.bytes.filter(letter => extra.bytes.has(letter)))
+    if shared.size >= 3 and extra.size > longest.size { longest = extra }
+  }
+
+  longest
+}
+
+test "only Unabridged United show off, with the longest word that's legal" (
+  ball: Entry,
+  pick: u16,
+) {
+  kicks = field.End.all.flat_map(end => field.kicks_toward(end, ball))
+  chosen = kicks[pick % kicks.size]
+  expect Rival.pocket.word_for(ball, chosen) == :entry(chosen)
+  expect Rival.concise.word_for(ball, chosen) == :entry(chosen)
+  word = Rival.unabridged.word_for(ball, chosen)
+  expect word.text() == longest_from(dictionary.word(ball), chosen) and word.place() == chosen
+}
