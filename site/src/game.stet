@@ -16,15 +16,19 @@ pub type Game {
   pub readonly turn: Turn,
   pub readonly plays: List<Play>,
 
-  // The rivals choose their word as their turn begins, so they can't dodge the player's captain.
-  rival_word: Entry?,
+  // The rivals choose their entry as their turn begins, so they can't dodge the player's captain.
+  rival_entry: Entry?,
   rng: Rng,
 }
-  claim if @rival_word is some(target) { field.is_legal(@turn.ball, :entry(target)) }
-  claim if @rival_word is some(target) { rivals.presses_on(@turn, target) }
-  claim (@rival_word is not none) == (@turn.team == :away)
+  claim if @rival_entry is some(target) { field.is_legal(@turn.ball, :entry(target)) }
+  claim if @rival_entry is some(target) { rivals.presses_on(@turn, target) }
+  claim (@rival_entry is not none) == (@turn.team == :away)
   claim referee.is_on_schedule(@fixture.format, @plays.size, @turn) and referee.is_sound(@turn)
   claim @turn.passes <= @plays.size <= @fixture.format.length()
+  // Pocket Rovers and Concise City never kick to an extra word.
+  claim every play in @plays {
+    if play.target is some(:extra(_)) { play.turn.team == :home or @fixture.rival == :unabridged }
+  }
 
 pub type OutOfTurn {}
 pub type UnknownWord {}
@@ -35,8 +39,8 @@ pub fn Game.new(fixture: Fixture) -> Game {
 
   var rng = random.new(fixture.seed)
   turn = referee.first_turn(fixture, edit rng)
-  rival_word = choose_for_rival(fixture, turn, edit rng)
-  Game { fixture, turn, plays: [], rival_word, rng }
+  rival_entry = choose_for_rival(fixture, turn, edit rng)
+  Game { fixture, turn, plays: [], rival_entry, rng }
 }
 
 pub fn Game.period(self) -> Period { @fixture.format.period(@plays.size) }
@@ -137,7 +141,7 @@ pub fn Game.defend(edit self, post: Entry) {
   claim succeeds == old @is_turn_of(:away)
   claim if succeeds { @follows(old self) } else { identical(self, old self) }
   claim if succeeds {
-    @plays[old @plays.size].target is some(:entry(target)) and old @rival_word == target
+    @plays[old @plays.size].target is some(target) and old @rival_entry == target.place()
   }
 
   claim if succeeds {
@@ -145,8 +149,8 @@ pub fn Game.defend(edit self, post: Entry) {
   }
 
   if not @is_turn_of(:away) { fail OutOfTurn {} }
-  target = @rival_word else panic("the rivals choose a word as their turn begins")
-  @record(@turn.with_captain_at(post).kick(:entry(target)))
+  chosen = @rival_entry else panic("the rivals choose an entry as their turn begins")
+  @record(@turn.with_captain_at(post).kick(@fixture.rival.word_for(@turn.ball, chosen)))
 }
 
 fn Game.record(edit self, take play: Play) {
@@ -155,7 +159,7 @@ fn Game.record(edit self, take play: Play) {
     and referee.is_sound(play.turn)
 
   @turn = referee.next_turn(@fixture, @plays.size + 1, play, edit @rng)
-  @rival_word = choose_for_rival(@fixture, @turn, edit @rng)
+  @rival_entry = choose_for_rival(@fixture, @turn, edit @rng)
   @plays.push(play)
 }
 

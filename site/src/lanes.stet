@@ -84,7 +84,8 @@ pub fn Opening.landings(self, turn: Turn) -> Stretch? {
   Stretch { first: try Entry.of(@stretch.first + shift), last: try Entry.of(@stretch.last + shift) }
 }
 
-// The player has both kinds of word, and the rivals only entries.
+// The player's lanes count both kinds of word. The rivals' gaps count only the entries that they
+// choose from, whatever word they then play.
 pub spec fn can_kick(turn: Turn, target: Word) -> Bool {
   field.is_legal(turn.ball, target) and (target is :entry(_) or turn.team == :home)
 }
@@ -177,7 +178,7 @@ pub fn openings(turn: Turn) -> List<Opening> {
   if turn.goal == :z { found.reversed() } else { found }
 }
 
-// Each word that the team could kick to and that counts from the stretch, once.
+// Each of the team's kicks that counts from the stretch, once.
 pub fn kicks_in(turn: Turn, stretch: Stretch) -> List<Word> {
   claim every target: Word {
     result.has(target) == (stretch.has(target.place()) and can_kick(turn, target))
@@ -186,5 +187,6 @@ pub fn kicks_in(turn: Turn, stretch: Stretch) -> List<Word> {
   claim vocabulary.are_distinct(result)
 
   vocabulary.counting_from(stretch.first, stretch.last)
-    .filter(target => turn.team.knows(target) and field.find_foul(turn.ball, target) is none)
+    .filter(target => turn.team == :home or target is :entry(_))
+    .filter(target => field.find_foul(turn.ball, target) is none)
 }

@@ -132,6 +132,12 @@ test "a gale's lane counts the extra words that score, and its guide words take 
   expect advice_on(tab, last) == "“death” is 3 entries out of range."
 }
 
+test "a guide word isn't cut short to an extra word that can be kicked to" {
+  tab = open_match("full-pocket-271")
+  expect ball_word(tab) == "minister" and tab.texts(css(".lane i")).has("outlet – plait")
+  expect lit_by(tab, "plains").size == 1 and tab.count(css(".good-advice")) == 1
+}
+
 test "every word that the rivals could score with is counted" {
   set_time_limit(120s)
   tab = open_match("shootout-concise-108")

@@ -1,4 +1,6 @@
+import test_tabs { BrowserTab, css, wait }
 import ./helpers { at, sample_turn }
+import ./playing { open_match, settle, stand_still, text_of }
 
 test "a rival has a legal word wherever the ball is" (rival: Rival, ball: Entry, seed: u32) {
   var rng = random.new(seed)
@@ -75,4 +77,65 @@ test "only Unabridged United show off, with the longest word that's legal" (
   expect Rival.concise.word_for(ball, chosen) == :entry(chosen)
   word = Rival.unabridged.word_for(ball, chosen)
   expect word.text() == longest_from(dictionary.word(ball), chosen) and word.place() == chosen
+}
+
+// The commentary's routes so far, with the first kick first.
+fn routes(tab: BrowserTab) -> List<Text> { tab.texts(css(".feed i")).reversed() }
+
+test "the pitch and the commentary show Unabridged United's word, and the gaps count entries"
+    with test_tabs {
+  tab = open_match("full-unabridged-1", is_muted: true)
+  stand_still(tab, 1)
+  expect tab.texts(css(".lane small")) == ["209 words", "57 words", "268 words", "23 words"]
+  expect tab.texts(css(".lane i"))[0] == "hearten – ibex"
+  tab.click("Let them kick")
+  wait(800ms)
+  expect text_of(tab, ".match-ball text") == "illusionists"
+  settle()
+  expect text_of(tab, ".feed li:first-child .sentence") == "Murray finds a teammate."
+  stand_still(tab, 2)
+  expect routes(tab)[1..] == [
+    "mingle → illusionists +250 → highland",
+    "highland → going +350 → frailty",
+    "frailty → dearly +410 → concur",
+  ]
+}
+
+test "their word is the same after a reload while it's in the air" with test_tabs {
+  tab = open_match("full-unabridged-1", is_muted: true)
+  stand_still(tab, 1)
+  tab.click("Let them kick")
+  wait(800ms)
+  tab.reload()
+  expect routes(tab)[1..] == ["mingle → illusionists +250 → highland"]
+}
+
+test "they score with an extra word, and take the first of two that are as long" with test_tabs {
+  tab = open_match("full-unabridged-2", is_muted: true)
+  stand_still(tab, 4)
+  expect text_of(tab, ".score") == "0 – 0"
+  stand_still(tab, 1)
+  expect routes(tab)[4] == "cart → acceptability +460 → goal" and text_of(tab, ".score") == "0 – 1"
+  stand_still(tab, 2)
+  expect routes(tab)[6] == "mileage → implausible +320 → heretic"
+}
+
+test "they show off in a shootout too" with test_tabs {
+  set_time_limit(120s)
+  tab = open_match("shootout-unabridged-2", is_muted: true)
+  stand_still(tab, 10)
+  expect tab.texts(css(".feed .away i")).reversed() == [
+    "visible → striplings +10,020 → goal",
+    "utensil → stethoscopes +9,816 → active",
+    "vindicate → strawberry +9,985 → goal",
+    "vulture → sublimating +10,067 → goal",
+    "woodchuck → thought +10,593 → goal",
+  ]
+  expect text_of(tab, ".curtain strong") == "You lose" and text_of(tab, ".score") == "0 – 4"
+}
+
+test "Pocket Rovers and Concise City keep to entries" with test_tabs {
+  tab = open_match(each("full-concise-1", "full-pocket-1"), is_muted: true)
+  stand_still(tab, 2)
+  expect routes(tab)[1] == "mingle → illusion +250 → highland"
 }

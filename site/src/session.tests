@@ -2,6 +2,7 @@
 import test_tabs { BrowserTab, css, wait }
 import ./helpers { at }
 import ./playing { ball_word, open_match, settle, stand_still, text_of }
+import ./vocabulary
 
 with test_tabs
 
@@ -31,8 +32,18 @@ fn Shown.captions(self) -> List<Text> {
 }
 
 fn Shown.allows(self, target: Int) -> Bool {
-  (from, to) = (dictionary.words[@ball], dictionary.words[target])
-  1 <= (target - @ball).abs() <= 1_500 and Set.of(from.bytes.filter(c => to.bytes.has(c))).size >= 3
+  1 <= (target - @ball).abs() <= 1_500 and @shares_enough(dictionary.words[target])
+}
+
+fn Shown.shares_enough(self, word: Str) -> Bool {
+  Set.of(dictionary.words[@ball].bytes.filter(c => word.bytes.has(c))).size >= 3
+}
+
+// What Unabridged United play for an entry.
+fn Shown.longest_from(self, target: Int) -> Text {
+  (entry, next) = (dictionary.words[target], dictionary.words.get(target + 1) else "~")
+  words = [entry] + vocabulary.extras.filter(word => entry < word < next and @shares_enough(word))
+  words.max_by(word => word.size) else panic("there's always the entry")
 }
 
 fn Shown.landing(self, target: Int) -> Int {
@@ -85,11 +96,13 @@ test "every kick is judged by the wind and the defenders that were on the screen
     settle()
 
     route = text_of(tab, ".feed li:first-child i")
-    target = at(route.split(' ').list()[2])
+    target = dictionary.words.count(word => word <= route.split(' ').list()[2]) - 1
+    is_showing_off = not shown.is_home and code.contains("unabridged")
+    played = if is_showing_off { shown.longest_from(target) } else { dictionary.words[target] }
     expect shown.allows(target) and (own_word is none or own_word == target)
     landing = shown.landing(target)
     expect route
-      == "{dictionary.words[shown.ball]} → {dictionary.words[target]} +{shown.wind.with_commas()} → {dictionary.words.get(landing) else "goal"}"
+      == "{dictionary.words[shown.ball]} → {played} +{shown.wind.with_commas()} → {dictionary.words.get(landing) else "goal"}"
 
     is_caught = shown.guarded.any(((first, last)) => first <= landing <= last)
     sentence = text_of(tab, ".feed li:first-child .sentence")

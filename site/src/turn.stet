@@ -77,17 +77,12 @@ pub fn Turn.is_good(self, outcome: Outcome) -> Bool {
   outcome == :goal or (outcome is :passed(_) and not @is_closing_gale)
 }
 
-// The rivals keep to entries.
-pub fn Team.knows(self, word: Word) -> Bool { self == :home or word is :entry(_) }
-
 // A turn that has been taken. It has no target if the ball was given up.
 pub type Play { pub readonly turn: Turn, pub readonly target: Word? }
   // Nothing can record an illegal kick, whichever team takes it.
   claim if @target is some(target) { field.is_legal(@turn.ball, target) }
-  claim if @target is some(:extra(_)) { @turn.team == :home }
 
 pub fn Turn.kick(self, target: Word) -> Play {
-  proved require @team.knows(target)
   claim succeeds == field.is_legal(@ball, target)
   claim if succeeds { result.turn == self and result.target == target }
 
