@@ -41,6 +41,21 @@ test "the longest words fit a phone, at either end of the pitch" {
   expect not tab.overflows_horizontally(css("html"))
 }
 
+test "a long word of Unabridged United's fits a phone" {
+  set_time_limit(120s)
+  tab = open_match("full-unabridged-17", is_muted: true)
+  stand_still(tab, 15)
+  tab.click("Continue")
+  tab.resize(320, 740)
+  tab.click("Let them kick")
+  wait(800ms)
+  expect shows_whole(tab, ".match-ball .slip", "oversimplifications")
+  settle()
+  expect text_of(tab, ".feed i").starts_with("milligram → oversimplifications +600")
+  expect not tab.overflows_horizontally(css(".feed ol"))
+    and not tab.overflows_horizontally(css("html"))
+}
+
 // Whether the word is within its slip, and the slip within the pitch.
 fn shows_whole(tab: BrowserTab, slip: Str, word: Str) -> Bool {
   pitch = tab.bounding_box(css(".stadium"))

@@ -118,6 +118,29 @@ test "a match that was saved before there were extra words is picked up" {
   expect tab.value("Captain’s position") == "7000"
 }
 
+test "a match that was saved before Unabridged United showed off opens where it stood" {
+  tab = open_tab("/")
+  moves =
+    `[{"kick_extra":"pencils"},{"defend":6767},{"defend":5166},{"defend":3368},{"defend":1071}]`
+  tab.store(:local, "records", `{"unabridged":{"won":1,"drawn":2,"lost":4}}`)
+  tab.store(
+    :session,
+    "match",
+    `{"code":"full-unabridged-1","moves":` + moves + `,"coached":[],"pending":{"post":2000}}`,
+  )
+  tab.reload()
+  expect ball_word(tab) == "apron" and text_of(tab, ".wind-sign b") == "+210"
+  expect text_of(tab, ".clock") == "18′" and text_of(tab, ".score") == "0 – 0"
+  expect tab.texts(css(".caption .words"))
+    == ["aardvark – annual", "apparel – became", "content – decor", "catnip – concede"]
+
+  // It was "neutral" when the match was saved.
+  expect tab.texts(css(".feed i"))[3] == "prolong → neutralization +250 → monologue"
+  tab.click("Leave the match")
+  tab.click("Abandon")
+  expect text_of(tab, ".record") == "Won 1, drew 2, lost 4"
+}
+
 test "an extra word is saved as it's spelled" {
   tab = open_match()
   kick(tab, " Pencils")
