@@ -37,7 +37,8 @@ pub view Laws(on.close) {
       <Law term="extra word">
         "You can also kick to {vocabulary.extras.size.with_commas()} words that take up no room on the field, such as "
         "“pencils”. Each counts from the last entry before it, whichever way you kick, and that can’t be "
-        "the ball’s. The three letters must be in the word that you type. The rivals keep to entries."
+        "the ball’s. The three letters must be in the word that you type. Unabridged United choose an entry, "
+        "and play the longest word they can that counts from it. Pocket Rovers and Concise City keep to entries."
       </Law>
     </dl>
     <footer><button class="primary" on.click={on.close()}>"Back to the match"</button></footer>

@@ -145,10 +145,12 @@ test "reading the laws leaves a half-typed word as it was" {
   expect tab.count(css("dialog")) == 0 and tab.value("Your word") == "pen"
 }
 
-test "the laws explain extra words" {
+test "the laws explain extra words, and say which rivals use them" {
   tab = open_match()
   tab.click("Laws of the game")
   expect tab.has_text(css("dialog"), "Each counts from the last entry before it")
+  expect tab.has_text(css("dialog"), "Unabridged United choose an entry, and play the longest word")
+  expect tab.has_text(css("dialog"), "Pocket Rovers and Concise City keep to entries.")
 }
 
 test "the sound stays off once it's turned off" {
