@@ -6,7 +6,7 @@ import ./dictionary { Entry }
 import ./field
 import ./fixture { Fixture }
 import ./referee
-import ./rivals
+import ./rivals { Rival }
 import ./schedule { Period }
 import ./turn { Play, Team, Turn }
 import ./vocabulary { Word }
@@ -25,10 +25,17 @@ pub type Game {
   claim (@rival_entry is not none) == (@turn.team == :away)
   claim referee.is_on_schedule(@fixture.format, @plays.size, @turn) and referee.is_sound(@turn)
   claim @turn.passes <= @plays.size <= @fixture.format.length()
-  // Pocket Rovers and Concise City never kick to an extra word.
-  claim every play in @plays {
-    if play.target is some(:extra(_)) { play.turn.team == :home or @fixture.rival == :unabridged }
+  claim every play in @plays { is_in_character(@fixture.rival, play) }
+
+// Unabridged United show off on every kick. The other rivals never kick to an extra word.
+spec fn is_in_character(rival: Rival, play: Play) -> Bool {
+  if play.turn.team == :home { return true }
+  if rival == :unabridged {
+    play.target is some(target) and rivals.is_longest(play.turn.ball, target)
+  } else {
+    play.target is some(:entry(_))
   }
+}
 
 pub type OutOfTurn {}
 pub type UnknownWord {}
@@ -157,6 +164,7 @@ fn Game.record(edit self, take play: Play) {
   proved require @period() != :over and play.turn.passes <= @plays.size
   proved require referee.is_on_schedule(@fixture.format, @plays.size, play.turn)
     and referee.is_sound(play.turn)
+  proved require is_in_character(@fixture.rival, play)
 
   @turn = referee.next_turn(@fixture, @plays.size + 1, play, edit @rng)
   @rival_entry = choose_for_rival(@fixture, @turn, edit @rng)

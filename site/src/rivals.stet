@@ -49,14 +49,29 @@ fn shortlist(turn: Turn) -> List<Entry> {
   }
 }
 
+// Any other legal word that counts from the same entry is shorter, or is as long and comes later.
+pub spec fn is_longest(ball: Entry, word: Word) -> Bool {
+  every other: Word {
+    if other.place() == word.place() and field.is_legal(ball, other) {
+      other.text().size < word.text().size
+        or (other.text().size == word.text().size and word.text() <= other.text())
+    }
+  }
+}
+
 // The word that they play, once they've chosen the entry that it's to count from.
 pub fn Rival.word_for(self, ball: Entry, chosen: Entry) -> Word {
   proved require field.is_legal(ball, :entry(chosen))
+  claim if self == :unabridged { is_longest(ball, result) } else { result == :entry(chosen) }
+
+  // Showing off is never a foul, and never sends the ball anywhere else.
+  claim field.is_legal(ball, result) and result.place() == chosen
 
   if not @shows_off { return :entry(chosen) }
 
   // A longer word may lack the three letters that the entry has.
   legal =
     vocabulary.counting_from(chosen, chosen).filter(word => field.find_foul(ball, word) is none)
+  prove legal.has(:entry(chosen))
   legal.min_by(word => (-word.text().size, word.text())) else panic("the entry itself is legal")
 }
