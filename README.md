@@ -39,6 +39,8 @@ The 12,111 words of the field are its *entries*. The dictionary also has *extra 
   wins a tie. The pitch and the commentary show that word, and the ball flies as it would from the entry.
 - **The winds, defenders and gaps are worked out from entries alone,** against any rivals. So for the
   same moves, a link gives the winds, defenders, landings and score that it always has.
+- **A save doesn't hold the rivals' words,** which are worked out again. So in a match that was saved
+  before Unabridged United showed off, the commentary gives their earlier kicks the longer words too.
 
 There are 36,620 extra words. No dictionary was to hand, so they were written from memory, in two
 lists. entry_forms.txt marks each entry with the endings that English gives it, and spells out the
@@ -117,7 +119,10 @@ These are proved, for calls that return:
 
 - **Both teams obey the same range and letter rules.** No kick by either team can be recorded unless
   its word has three different letters of the ball's, and counts from another entry that's at most
-  1,500 away. None of the rivals' can be to an extra word.
+  1,500 away.
+- **Pocket Rovers and Concise City never kick to an extra word.**
+- **Unabridged United show off on every kick.** Their word counts from the entry that they chose, and
+  no other legal word that does is longer, or is as long and comes earlier.
 - **An extra word counts from the last entry before it,** and an entry from itself.
 - **Every legal word of either kind is accepted** when the player is to kick and it's typed as the
   dictionary spells it, and nothing else is. A refused word leaves the match as it was.
@@ -185,13 +190,13 @@ But for that yes, the proofs stop at `stage`, which says what turn is on show. N
   words are real ones is tested only on samples.
 - How strong a breeze is, how often a keeper has a gale in open play, and how many words score in it.
 - Where the outfield defenders line up, when the captain can be moved, that he can get to wherever
-  the rivals' kick lands, and which of their legal words they choose.
+  the rivals' kick lands, and which of their legal entries they choose.
 - The stops between periods, the clock, the shot clock, the coach's three clues, and the report's
   counts of interceptions and keeper's goals.
 - Writing the match and the results to the browser's storage and reading them back, after a reload or
-  Back, or from before there were extra words. Also that each result is counted once and as what it
-  was, that a link gives the match that it always has, and that a shootout has the same gales however
-  it's played.
+  Back, or from before there were extra words or the rivals used them. Also that each result is counted
+  once and as what it was, that a link gives the winds, defenders, landings and score that it always
+  has, and that a shootout has the same gales however it's played.
 - The guide words, and which lane lights up.
 
 Nothing checks how the sounds sound.
@@ -206,8 +211,9 @@ a match as it's shown, `session` has that and the rest of the state, and `saved`
 and leave a match through `ask`. The views start at `app`, which shows `menu` or `match_screen`.
 
 To add a word or a form, edit more_words.txt or entry_forms.txt, whose marks endings.stet explains.
-That changes no link and no saved match, though some tests give a lane's count. Removing a word loses
-any saved match in which it was kicked to.
+That moves no ball in any link or saved match, though it may change a word that Unabridged United
+play, and some tests give those words or a lane's count. Removing a word loses any saved match in
+which the player kicked to it.
 
 After editing words.txt, set `dictionary.size` to its new length. The build then checks the facts
 above. Many tests name words and entries, and the menu describes one particular kick, so those will
