@@ -115,7 +115,8 @@ In open play, a gale that lands in the open is a pass like any other.
 
 ## The rules that it keeps
 
-These are proved, for calls that return:
+These are proved of the code that runs a match. None of them covers what the page then draws or says,
+which is only tested.
 
 - **Both teams obey the same range and letter rules.** No kick by either team can be recorded unless
   its word has three different letters of the ball's, and counts from another entry that's at most
@@ -124,8 +125,8 @@ These are proved, for calls that return:
 - **Unabridged United show off on every kick.** Their word counts from the entry that they chose, and
   no other legal word that does is longer, or is as long and comes earlier.
 - **An extra word counts from the last entry before it,** and an entry from itself.
-- **Every legal word of either kind is accepted** when the player is to kick and it's typed as the
-  dictionary spells it, and nothing else is. A refused word leaves the match as it was.
+- **Every legal word is accepted** on the player's turn, whether it's an entry or an extra word, and
+  no other word is. A refused word leaves the match as it was.
 - **The ball is never stuck.** Every entry has a legal kick. The rivals always take one, and pass back
   only if no entry goes forward.
 - **The ball lands exactly the announced number of entries from the one that the typed word counts
@@ -139,35 +140,35 @@ These are proved, for calls that return:
   the rivals', and a team that lets in a goal kicks off unless the half is over. A kickoff is less
   than 80 entries from the middle. The keepers take the closing gales in turn, and nobody can move
   after the last.
-- **Defenders commit before the player types.** A kick is judged by the wind and the defenders of the
-  turn that's on show, which stays on show until the play is over. The player can't move the rivals'
-  defenders. Moving the captain changes neither his reach, the ball, the wind, the other defenders
-  nor the rivals' word.
+- **Defenders commit before the player types.** A kick is judged by the wind and the defenders that
+  were announced for it, and they don't change until it's over. The player can't move the rivals'
+  defenders. Moving the captain doesn't change his reach, the ball, the wind, the other defenders or
+  the rivals' word.
 - **Every defender moves after every kick** that leaves his team defending: one end of his stretch,
-  at least, is at another entry. When the ball changes hands, nothing compares the new defenders with
-  where they last stood. The keeper always guards the last word before his line.
+  at least, is at another entry. Once the ball has changed hands and back, he may stand where he did
+  before. The defending keeper always guards the last word before his line.
 - **A gale can always be scored from,** with a legal entry. It blows only for a keeper in his own
   area, and every closing kick has one.
-- **The preview is true.** When typed text is judged a legal kick, it is one, and kicking it has the
-  outcome that was given.
-- **In a closing gale, a legal word's advice is marked as a mistake unless it scores.** No lane is
-  open, only the way to goal is listed, and the words in that lane are just the ones ahead that the
-  wind carries over. A turn is a closing gale just when the schedule says so.
-- **The lanes and gaps are complete** until the captain is moved. For either team, every legal
-  forward kick that would score, or land in the open in open play, is counted in exactly one, and
-  nothing else is. That's both kinds of word for the player, and entries for the rivals. The one
-  nearest the goal comes first, and each count is at least one. Every word that's counted does what
-  its lane says, and a gap takes in all of its kicks' landings.
-- **The coach's word works.** It's a legal forward kick that scores, or lands in the open in open
-  play, and he has one whenever there is one. It's an extra word only if no entry works.
-- **A match's moves lead back to it.** Playing them again from its code gives the very same match,
-  including a kick that was still in the air.
-- **The longest kick in the report** is the player's biggest gain with a pass or a goal, and is never
-  a back pass or a closing gale that missed. The passes are just the player's kicks in open play that
-  landed in the open.
-- **No button starts or leaves a match without a yes from the player,** unless `session` has no match,
-  or its last kick has been played. That `session` has the tab's match is only tested.
-- **The rules never panic** while they set up a match, judge a move or judge typed text.
+- **The preview is true.** A word that previews as legal is legal, and kicking it gives the very pass,
+  catch or goal that was previewed.
+- **In a closing gale, a legal word is marked as a mistake unless it scores.** The only lane that's
+  listed is the way to goal, and it has just the words that the wind carries over. This goes for every
+  kick of a shootout or of stoppage time, and for no other.
+- **The lanes and gaps count every kick that works, once, and nothing else.** A kick *works* if it's
+  legal, goes forward, and either scores or, in open play, lands in the open. The player's lanes count
+  both kinds of word. The rivals' gaps count entries, with the captain where he began the turn. The
+  list begins nearest the goal, and nothing in it is empty. A lane's words either all score or all land
+  in the open, as it says, and a gap takes in all of its kicks' landings.
+- **The coach's word works,** and he has one whenever any word does. It's an extra word only if no
+  entry works.
+- **Replaying a match's moves gives the very same match,** including a kick that was still in the air.
+- **The longest kick in the report** is the player's longest that worked, so it's never a back pass or
+  a closing gale that missed. Measuring the kicks is only tested. The report's passes are just the
+  player's kicks in open play that landed in the open.
+- **A button asks before it leaves an unfinished match or starts another over it,** and goes ahead
+  only on a yes. Keeping track of the tab's match is only tested.
+- **Setting up a match, making a move and judging a typed word never crash.** That isn't proved of the
+  rest, such as the lanes, the coach and the report, whose rules above hold whenever they give an answer.
 
 Those proofs rely on five facts about the word lists, which the build checks and stops without:
 
@@ -177,12 +178,12 @@ Those proofs rely on five facts about the word lists, which the build checks and
 - Every entry that a closing gale can start from is in the keeper's area, and has a kick forward.
 - The extra words are in lower case and in order, and each comes after the first entry and isn't one.
 
-But for that yes, the proofs stop at `stage`, which says what turn is on show. None covers how
-`session` hands that turn to the views, or what the views draw. These are only tested:
+These are only tested:
 
-- All that's on the screen, including that the wind and the defenders drawn are those of the turn on
-  show. One page test referees three whole matches from the screen alone. Others read back the
-  figures, lanes and commentary, and measure the drawing in Chromium.
+- All that's on the screen, including the words and figures in the advice and the commentary, and that
+  the wind and the defenders drawn are the ones that the kick is judged by. One page test referees
+  three whole matches from the screen alone. Others read back the figures, lanes and commentary, and
+  measure the drawing in Chromium.
 - How many entries short a miss is said to fall, the color of its arc, and where the flag stands.
 - That capitals and spaces around a word are ignored, and that the longest word fits in the box and
   on a phone.
@@ -208,7 +209,8 @@ It's all in site/src. The rules have no vars or views, and build on each other i
 `schedule`, `referee` and `game`. `lanes`, `guide_words`, `aim`, `advice`, `coach`, `commentary` and
 `report` explain a turn or a match, and `camera`, `flight` and `squad` lay out its picture. `stage` is
 a match as it's shown, `session` has that and the rest of the state, and `saved` keeps it. Buttons start
-and leave a match through `ask`. The views start at `app`, which shows `menu` or `match_screen`.
+and leave a match through `ask`. The views start at `app`, which shows `menu` or `match_screen`. The
+proofs stop at `stage`, except for the one that buttons ask first.
 
 To add a word or a form, edit more_words.txt or entry_forms.txt, whose marks endings.stet explains.
 That moves no ball in any link or saved match, though it may change a word that Unabridged United
