@@ -48,3 +48,59 @@ All on the built page in Chromium, unless it says otherwise. Other browsers and 
 - Capitals, spaces, accents and markup in the word box. Enter pressed twice, a word typed as time runs
   out, a drag that ends off the pitch, and where a double click's second half lands at six screen sizes.
 - The irregular forms, and the regular ones likeliest to be misspelled, read by eye. None was wrong.
+
+## 2027-01-09, a second review, at 61e51ad
+
+Three small bugs in the page, and none in the rules. The first review's bug wasn't tried again, and
+no code has changed since.
+
+### Bug: after a click on a gap, Enter undoes a drag and the arrow keys do nothing
+
+- **Input.** At 1280 × 800, open `/?match=full-pocket-1`, accept, and give up the ball. Click the gap
+  "keystone – lot". Then drag Woolf on the pitch to "helpful – horde", and press Enter.
+- **Right answer.** Woolf stays where he was dragged, and the rivals kick: "Woolf cuts out Murray’s
+  kick." That's what the same drag and Enter do if no gap was clicked first. The arrow keys should
+  still move him too, since README.md offers all three ways of doing so.
+- **What it did.** Nobody kicked, and Woolf jumped back to "latter – lifestyle". "Let them kick" then
+  gave "Murray finds a teammate.", so the interception is lost. Once a gap has been clicked, the arrow
+  keys don't move him, even after a click on the pitch.
+
+### Bug: on a short phone, a match opens with the wind and the shot clock off the screen
+
+- **Input.** On a touch screen of 375 × 553, open `/?match=full-unabridged-2` and accept.
+- **Right answer.** The wind and the shot clock can be seen, since SPEC.md has the wind displayed, and
+  the clock is running. They fit on that screen together with the word box.
+- **What it did.** The page was scrolled 244 pixels down, past the score, the wind, the clock and half
+  of the pitch. Typing didn't bring them back, and after 25 seconds with no clock in sight, "Poe is
+  lost for words." It opens the same way at 360 × 560 and 320 × 568, and at 844 × 340 none of the
+  pitch shows. Screens of 375 × 628 and taller were fine.
+
+### Bug: the laws open at their end
+
+- **Input.** At 390 × 664, accept `/?match=full-unabridged-2` and tap "Laws of the game".
+- **Right answer.** They open at the heading and the first law, which says how to kick.
+- **What it did.** They opened scrolled to the bottom, with the heading, "kick", "wind" and "defender"
+  out of sight. That happens whenever they don't fit, so a laptop's 1366 × 625 hides "kick" too.
+
+### For the owner to decide
+
+- **After a dialog, typing goes nowhere while the shot clock runs.** In full-unabridged-1, open the
+  laws, click "Back to the match", type "pencil" and press Enter. The box stays empty, and the laws
+  open again. Typing is also lost after "Play on", the sound button, and a click on "Kick" that's
+  refused. Going back to the button is usual on the web, but here it costs time.
+- **A copy of a tab counts its match again.** Stand still for nine kicks of shootout-pocket-1, copy the
+  tab (tried with `window.open`), and take the last kick in both. The results have two losses.
+- **"grey" is an entry,** though the laws say that the spelling is American. Taking it out would
+  change what links give.
+
+### What was tried
+
+All on the released page in Chromium, unless it says otherwise. Other browsers, real phones, a phone's
+own keyboard and screen readers weren't tried.
+
+- Mouse and keyboard in turn, where the focus goes after a dialog and through 40 kicks, and Enter held down.
+- Where the page and the laws are scrolled to, at 15 screen sizes. Dark mode with reduced motion, and
+  forced colors. With the processor slowed six times, the longest pause in four kicks was a third of a second.
+- The guide words of 484,400 stretches, through the rules alone: from every entry, both ways, and at
+  both ends of the range. None panicked, gave away a word, or left out one that can be kicked to.
+- All of words.txt, and more_words.txt from A to D, read by eye. No misspelling was seen.
