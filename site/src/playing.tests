@@ -38,3 +38,18 @@ pub fn advice_on(tab: BrowserTab, word: Str) -> Text {
   tab.type("Your word", word)
   text_of(tab, ".advice")
 }
+
+pub fn open_on_touch_screen(code: Str, width: Int, height: Int) -> BrowserTab {
+  tab = open_blank_tab()
+  tab.add_touch_screen()
+  tab.resize(width, height)
+  tab.visit("/?match={code}")
+  tab.set_frame_rate(5)
+  tab.tap("Accept")
+  tab
+}
+
+// Types wherever the focus is, where `tab.type` would first go to the box and scroll to it.
+pub fn press_letters(tab: BrowserTab, letters: Str) {
+  for letter in letters.chars { tab.press("{letter}") }
+}
