@@ -1,6 +1,11 @@
 // These measure what's on the screen without scrolling, in a real browser.
-import test_tabs { BrowserTab, css }
+import json
+import test_tabs { BrowserTab, css, wait }
+import ./fixture
+import ./game { Game, Move }
+import ./helpers { to }
 import ./playing { open_on_touch_screen, press_letters, stand_still, text_of }
+import ./saved
 
 with test_tabs
 
@@ -30,4 +35,91 @@ test "a short phone shows the wind, the clock and the box, and the pitch too if 
   stand_still(tab, 1)
   while not tab.is_visible("Give up the ball") { stand_still(tab, 1) }
   expect cut_off(tab, height, needed) == []
+}
+
+// What README.md promises to keep in sight on a screen of this height, and isn't.
+fn missing(tab: BrowserTab, height: Int) -> List<Text> {
+  var needed: List<Str> = [".wind-sign", "#word"]
+  if tab.count(css(".shot-clock")) == 1 { needed.push(".shot-clock") }
+  if height >= 500 { needed.push(".stadium") }
+  cut_off(tab, height, needed)
+}
+
+// The smallest that README.md gives, some real ones, and each side of a change in the layout. No
+// two in a row are as wide, as when a phone is turned.
+const screens = [
+  (320, 500), (480, 260), (320, 300), (844, 340), (375, 553), (667, 331), (479, 500), (760, 500),
+  (479, 499), (760, 641), (761, 500), (1_366, 625),
+]
+
+// A save in which the player has kicked these words, and it's their turn again.
+fn save_after(code: Str, words: Str) -> Text {
+  var played = Game(fixture.from_code(code) else panic("{code} isn't a match"))
+  var moves = List<Move>()
+  for word in words.words() {
+    moves.push(game.kick_to(to(word)))
+    played.kick(to(word))
+    while played.is_turn_of(:away) {
+      post = played.turn.defense.captain.middle()
+      moves.push(:defend(post))
+      played.defend(post)
+    }
+  }
+
+  json.encode(saved.Match { code, moves, pending: saved.Pending { has_played_on: true } })
+}
+
+test "the turn is in sight on any screen, however many lanes it has and wherever the page was" {
+  set_time_limit(5m)
+
+  // A gale, four lanes whose guide words wrap, and five lanes, which is the most.
+  (code, words, lanes) = each(
+    ("shootout-unabridged-3", "", 1),
+    ("full-unabridged-121", "pitch slain", 4),
+    ("full-pocket-207", "plume slope wagon piano smear vigor hunt dusty bacteria abbot", 5),
+  )
+  tab = open_on_touch_screen(code, 390, 664)
+  save = save_after(code, words)
+  for (width, height) in screens {
+    tab.resize(width, height)
+    wait(200ms)
+    expect (width, height, missing(tab, height)) == (width, height, [])
+
+    tab.store(:session, "match", save, is_heard: false)
+    tab.reload()
+    expect tab.count(css(".lane")) == lanes
+    expect (width, height, missing(tab, height)) == (width, height, [])
+    expect not tab.overflows_horizontally(css("html"))
+
+    // The advice on "pens" is among the longest.
+    for (letters, scroll) in [("pe", -2_000.0), ("ns", 2_000.0)] {
+      tab.scroll_by(css("#word"), 0.0, scroll)
+      press_letters(tab, letters)
+      expect (width, height, missing(tab, height)) == (width, height, [])
+    }
+  }
+}
+
+test "every turn of the player's begins in sight, whatever came before it" {
+  set_time_limit(5m)
+  (width, height) = each((320, 500), (480, 260))
+  tab = open_on_touch_screen("full-unabridged-2", width, height)
+  for _ in 0..32 {
+    if tab.is_visible("Continue") { tab.click("Continue") }
+    if tab.is_visible("Give up the ball") { expect missing(tab, height) == [] }
+    stand_still(tab, 1)
+  }
+
+  tab.click("Play again")
+  expect missing(tab, height) == []
+}
+
+test "the page stays where the player has scrolled it while the clock runs" {
+  tab = open_on_touch_screen("full-unabridged-2", 375, 553)
+  tab.scroll_by(css("#word"), 0.0, 2_000.0)
+
+  // A phone's address bar slides away as its page is scrolled.
+  tab.resize(375, 600)
+  wait(3s)
+  expect cut_off(tab, 600, [".wind-sign", ".feed"]) == [".wind-sign"]
 }
