@@ -86,6 +86,22 @@ A tab has one match. A reload, Back and Forward all leave it as it stands, down 
 a challenge link asks before replacing it. Closing the tab ends it without a question, and a match
 that's abandoned isn't counted.
 
+### Small screens
+
+As each of your turns begins, as you type, and when you turn the phone, the page scrolls just far
+enough to show the wind, any shot clock and the word box. It doesn't undo your own scrolling otherwise.
+These are the smallest screens that this holds for, in pixels of the page:
+
+| Screen | At least | What's in sight |
+|-|-|-|
+| Upright | 320 × 500 | The wind, the clock, the box and the whole pitch |
+| On its side | 480 × 260 | The wind, the clock and the box. The pitch is cut off if the screen is under 500 high |
+| Above a keyboard | 320 × 300 | The same |
+
+Lanes that don't fit between the pitch and the box scroll by themselves. The page asks the browser to
+leave a phone's keyboard out of the screen's height. One that doesn't, such as Safari, may still hide
+the wind and the clock while its keyboard is up. No real phone or keyboard has been tried.
+
 ### Closing gales
 
 A closing gale is any kick of a shootout, or either kick of stoppage time. Only a goal is worth
@@ -199,6 +215,7 @@ These are only tested:
   once and as what it was, that a link gives the winds, defenders, landings and score that it always
   has, and that a shootout has the same gales however it's played.
 - The guide words, and which lane lights up.
+- What's in sight on a small screen.
 
 Nothing checks how the sounds sound.
 
@@ -209,8 +226,8 @@ It's all in site/src. The rules have no vars or views, and build on each other i
 `schedule`, `referee` and `game`. `lanes`, `guide_words`, `aim`, `advice`, `coach`, `commentary` and
 `report` explain a turn or a match, and `camera`, `flight` and `squad` lay out its picture. `stage` is
 a match as it's shown, `session` has that and the rest of the state, and `saved` keeps it. Buttons start
-and leave a match through `ask`. The views start at `app`, which shows `menu` or `match_screen`. The
-proofs stop at `stage`, except for the one that buttons ask first.
+and leave a match through `ask`. The views start at `app`, which shows `menu` or `match_screen`.
+`sight` scrolls to the player's turn. The proofs stop at `stage`, except for the one that buttons ask first.
 
 To add a word or a form, edit more_words.txt or entry_forms.txt, whose marks endings.stet explains.
 That moves no ball in any link or saved match, though it may change a word that Unabridged United

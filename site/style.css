@@ -44,12 +44,17 @@ i { font-family: var(--font-heading); font-size: 1.12em; }
 }
 
 @media (max-width: 760px) {
-  :root { --figure-scale: 0.72; }
+  :root { --figure-scale: 0.72; --phone-pitch-height: clamp(180px, 44vw, 300px); }
   .page { gap: 0.6rem; padding: 0.5rem 0.6rem 2rem; }
   .masthead { grid-template-columns: 1fr auto; gap: 0.3rem; }
   .masthead h1 { font-size: 1.05rem; }
   .masthead > [role="group"] { grid-area: 2 / 1 / 3 / 3; }
-  .dugout { grid-template-columns: 1fr; gap: 0.7rem; }
+  .dugout { gap: 0.7rem; }
+}
+
+/* A phone on its side keeps two columns. openings.css has the same condition. */
+@media (max-width: 479px), (max-width: 760px) and (min-height: 641px) {
+  .dugout { grid-template-columns: 1fr; }
 }
 
 @media (prefers-reduced-motion: reduce) {

@@ -6,6 +6,7 @@ import ./dictionary
 import ./field
 import ./letters
 import ./session
+import ./sight
 import ./squad
 import ./tiles { Tiles }
 
@@ -14,6 +15,13 @@ pub view Attack() {
   live shared = letters.shared(@ball, aim.tidy(session.typed))
   live is_waiting = not session.can_move(:home)
   live said = advice.on_aim(session.turn, session.typed_aim, session.has_tried)
+
+  task stay_in_sight {
+    run while not @is_waiting
+    restart on session.typed
+
+    await sight.keep_turn_in_sight()
+  }
 
   <section class="controls" aria-label="Your kick">
     <h2>

@@ -37,8 +37,10 @@ pub view MatchScreen() {
     is_steerable={session.can_steer()}
     on.point={session.send_captain(value)}
   >
-    if session.can_move(:home) and session.current.fixture.rival.seconds is some(seconds) {
-      <ShotClock seconds={seconds} is_paused={@is_reading_laws or ask.to_leave.running}/>
+    view clock() {
+      if session.can_move(:home) and session.current.fixture.rival.seconds is some(seconds) {
+        <ShotClock seconds={seconds} is_paused={@is_reading_laws or ask.to_leave.running}/>
+      }
     }
     if session.landed is some(play) { <Shout play={play}/> }
     if session.is_stopped { <Curtain/> }

@@ -12,7 +12,7 @@ pub view Openings() {
       if @turn.team == :home { "Open lanes · kick between" } else { "Gaps they can reach" }
     </h2>
     if @openings.is_empty() { <p class="muted">"There’s no open word ahead."</p> }
-    <ul>
+    <ul class.own={@turn.team == :home}>
       for opening in @openings key opening.stretch.first {
         if @turn.team == :home {
           <OwnLane opening={opening}/>

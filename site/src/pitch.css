@@ -22,7 +22,7 @@
 
 /* This leaves room for the lanes and the word above a phone's keyboard. */
 @media (max-width: 760px) {
-  .pitch { height: clamp(180px, 44vw, 300px); }
+  .pitch { height: var(--phone-pitch-height); }
   .name { display: none; }
   .words { translate: 0 -16px; }
 }

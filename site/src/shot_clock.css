@@ -1,6 +1,5 @@
 .shot-clock {
   position: absolute;
-  z-index: 1;
   top: 38px;
   right: 0.6rem;
   display: flex;

@@ -9,7 +9,8 @@ import ./turn { Turn }
 import ./vocabulary { Word }
 
 // `kicked` is the word that the ball is flying to, and `progress` runs from 0 to 1 as it does.
-// `on.point` hears the entry under the pointer while it's pressed. The children are laid on top.
+// `on.point` hears the entry under the pointer while it's pressed. The clock goes beside the wind,
+// and the children are laid on top.
 pub view Stadium(
   turn: Turn,
   aim: Aim,
@@ -17,6 +18,7 @@ pub view Stadium(
   progress: F64,
   is_steerable: Bool = false,
   on.point: Entry,
+  clock: view(),
   children: view(),
 ) {
   var is_pressed = false
@@ -30,6 +32,7 @@ pub view Stadium(
   fn point(event: PointerEvent) { on.point(@lens.entry_at(event.x * 100.0 / event.width)) }
 
   <div
+    id="stadium"
     class="stadium"
     class.steerable={is_steerable}
     // This leaves the focus on the word or the slider, so that Enter still kicks.
@@ -42,9 +45,9 @@ pub view Stadium(
     on.pointerup={@is_pressed = false}
     on.pointercancel={@is_pressed = false}
   >
+    <div class="signs"><WindSign turn={turn}/>clock()</div>
     <Overview camera={@lens} ball={turn.ball}/>
     <Stands is_cheering={@has_scored}/>
-    <WindSign turn={turn}/>
     <Pitch camera={@lens} turn={turn} aim={aim} kicked={kicked} progress={progress}/>
     <Gusts turn={turn}/>
     children()

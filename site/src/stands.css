@@ -6,7 +6,6 @@
 
 .wind-sign {
   position: absolute;
-  z-index: 1;
   top: 38px;
   left: 50%;
   display: flex;
