@@ -53,3 +53,13 @@ pub fn open_on_touch_screen(code: Str, width: Int, height: Int) -> BrowserTab {
 pub fn press_letters(tab: BrowserTab, letters: Str) {
   for letter in letters.chars { tab.press("{letter}") }
 }
+
+// The button for a gap, as in `gap("hearten – ibex")`.
+pub fn gap(words: Str) -> Text { css("button.lane", showing: words) }
+
+// The stretch that Woolf guards on the rivals' turn.
+pub fn guarded(tab: BrowserTab) -> Text { text_of(tab, ".controls label i") }
+
+pub fn latest_play(tab: BrowserTab) -> List<Text> {
+  [text_of(tab, ".feed li:first-child .sentence"), text_of(tab, ".feed li:first-child i")]
+}

@@ -1,6 +1,8 @@
-import test_tabs { BrowserTab, css }
+import test_tabs { BrowserTab, css, wait }
 import ./helpers { at }
-import ./playing { kick, open_match, settle, stand_still, text_of }
+import ./playing {
+  gap, guarded, kick, latest_play, open_match, open_on_touch_screen, settle, stand_still, text_of,
+}
 
 with test_tabs
 
@@ -54,4 +56,49 @@ test "the captain can get to the rivals' back pass, when no word goes forward" {
   stand_still(tab, 1)
   expect text_of(tab, ".feed li:first-child i") == "jig → jiggle +870 → media"
   expect text_of(tab, ".feed li:first-child .sentence") == "Woolf cuts out Murray’s kick."
+}
+
+// The rivals' turn on a phone, with Woolf where their kick will land.
+fn open_guarding_highland(width: Int, height: Int) -> BrowserTab {
+  tab = open_on_touch_screen("full-pocket-1", width, height)
+  stand_still(tab, 1)
+  tab.tap(gap("hearten – ibex"))
+  expect guarded(tab) == "hew – houseboat"
+  tab
+}
+
+test "a swipe that scrolls the page leaves the captain where he was" {
+  (width, height) = each((390, 664), (360, 640))
+  tab = open_guarding_highland(width, height)
+  before = tab.bounding_box(css(".stadium"))
+  tab.finger_down(css(".stadium"), before.width * 0.75, 200.0)
+  tab.finger_move(css(".stadium"), before.width * 0.75, 80.0)
+  tab.finger_up()
+  expect tab.bounding_box(css(".stadium")).y < before.y and guarded(tab) == "hew – houseboat"
+  stand_still(tab, 1)
+  expect latest_play(tab) == ["Woolf cuts out Murray’s kick.", "mingle → illusion +250 → highland"]
+}
+
+// Whether the captain's stretch is drawn this far across the stadium, once he has got there.
+fn is_captain_at(tab: BrowserTab, x: F64) -> Bool {
+  wait(1s)
+  band = tab.bounding_box(css(".guarded.captain"))
+  (band.x + band.width / 2.0 - tab.bounding_box(css(".stadium")).x - x).abs() < 2.0
+}
+
+test "a tap on the pitch moves the captain, and he follows a finger that's dragged sideways" {
+  (width, height) = each((390, 664), (360, 640))
+  tab = open_guarding_highland(width, height)
+  across = tab.bounding_box(css(".stadium")).width
+  tab.finger_down(css(".stadium"), across * 0.75, 200.0)
+  tab.finger_up()
+  expect is_captain_at(tab, across * 0.75)
+  tab.finger_down(css(".stadium"), across * 0.75, 200.0)
+  for share in [0.5, 0.25] {
+    tab.finger_move(css(".stadium"), across * share, 200.0)
+    expect is_captain_at(tab, across * share)
+  }
+
+  tab.finger_up()
+  expect is_captain_at(tab, across * 0.25)
 }
