@@ -68,6 +68,7 @@ fn open_guarding_highland(width: Int, height: Int) -> BrowserTab {
 }
 
 test "a swipe that scrolls the page leaves the captain where he was" {
+  set_time_limit(120s)
   (width, height) = each((390, 664), (360, 640))
   tab = open_guarding_highland(width, height)
   before = tab.bounding_box(css(".stadium"))
@@ -87,6 +88,7 @@ fn is_captain_at(tab: BrowserTab, x: F64) -> Bool {
 }
 
 test "a tap on the pitch moves the captain, and he follows a finger that's dragged sideways" {
+  set_time_limit(120s)
   (width, height) = each((390, 664), (360, 640))
   tab = open_guarding_highland(width, height)
   across = tab.bounding_box(css(".stadium")).width
@@ -101,4 +103,56 @@ test "a tap on the pitch moves the captain, and he follows a finger that's dragg
 
   tab.finger_up()
   expect is_captain_at(tab, across * 0.25)
+}
+
+test "no touch that the browser takes over moves the captain, wherever it begins" {
+  set_time_limit(3m)
+  tab = open_guarding_highland(360, 640)
+  post = captain_post(tab)
+  start = each(css(".stadium"), css("input"), gap("keystone – lot"), css(".tiles"))
+  (x, y) = (tab.bounding_box(start).width * 0.75, tab.bounding_box(start).height * 0.6)
+
+  // Straight, slanting either way, and after a wobble that's too small for the browser to notice.
+  for wobble in [0.0, 5.0, -13.0] {
+    for slant in [0.0, 50.0, -50.0] {
+      tab.scroll_by(start, 0.0, -2_000.0)
+      top = tab.bounding_box(css(".stadium")).y
+      tab.finger_down(start, x, y)
+      if wobble != 0.0 { tab.finger_move(start, x + wobble, y) }
+      tab.finger_move(start, x + slant, y - 140.0)
+      tab.finger_up()
+      expect tab.bounding_box(css(".stadium")).y < top
+      expect (wobble, slant, guarded(tab), captain_post(tab))
+        == (wobble, slant, "hew – houseboat", post)
+    }
+  }
+
+  tab.finger_down(start, x, y)
+  tab.cancel_touch()
+  stand_still(tab, 1)
+  expect latest_play(tab)[0] == "Woolf cuts out Murray’s kick."
+}
+
+test "the captain doesn't stir for a finger that has only landed, or for a right click" {
+  set_time_limit(120s)
+  tab = open_guarding_highland(390, 664)
+  tab.finger_down(css(".stadium"), 280.0, 200.0)
+  tab.finger_move(css(".stadium"), 283.0, 196.0)
+  expect guarded(tab) == "hew – houseboat"
+  tab.cancel_touch()
+  tab.right_click(css(".stadium"))
+  expect guarded(tab) == "hew – houseboat"
+}
+
+test "a tap or a sideways drag on the slider moves the captain" {
+  set_time_limit(120s)
+  tab = open_guarding_highland(390, 664)
+  first = captain_post(tab)
+  tab.finger_down(css("input"), 200.0, 12.0)
+  tab.finger_up()
+  tapped = captain_post(tab)
+  tab.finger_down(css("input"), 200.0, 12.0)
+  tab.finger_move(css("input"), 300.0, 12.0)
+  tab.finger_up()
+  expect first < tapped < captain_post(tab)
 }
