@@ -14,7 +14,8 @@ and SVG, written in Stet. Stet's pages are experimental, and this one has only b
   the open lanes, and shows where your word would land before you kick it. The coach gives three
   clues a match.
 - **Defend by guessing.** The rivals choose their word first. Then you move your captain to where you
-  think it will land, by dragging, with the arrow keys or by clicking a gap.
+  think it will land, by dragging, with the arrow keys or by clicking a gap or the pitch. A swipe
+  that scrolls the page leaves him where he was, even if it begins on the pitch or his slider.
 - **Wait for a gale.** When the ball is in a keeper's own penalty area, half of the time there's a
   wind that carries the few longest kicks the whole length of the field. There's none if no entry
   goes forward, as from "ajar" toward Z or "wax" toward A.
@@ -215,7 +216,7 @@ These are only tested:
   once and as what it was, that a link gives the winds, defenders, landings and score that it always
   has, and that a shootout has the same gales however it's played.
 - The guide words, and which lane lights up.
-- What's in sight on a small screen.
+- What's in sight on a small screen, and which touches move the captain.
 
 Nothing checks how the sounds sound.
 

@@ -14,7 +14,7 @@ claim before session.leave() {
 }
 
 view Page() {
-  <main class="page">
+  <main class="page" on.pointerdown={session.begin_touch()} on.pointercancel={session.undo_touch()}>
     if session.is_playing { <MatchScreen/> } else { <Menu/> }
     <dialog.ConfirmDialog/>
     <tooltips.Tooltips/>

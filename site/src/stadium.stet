@@ -8,8 +8,12 @@ import ./stands { Gusts, Stands, WindSign }
 import ./turn { Turn }
 import ./vocabulary { Word }
 
+// A finger that has gone this many pixels, and more across than down, is dragging and not
+// scrolling.
+const least_drag = 10.0
+
 // `kicked` is the word that the ball is flying to, and `progress` runs from 0 to 1 as it does.
-// `on.point` hears the entry under the pointer while it's pressed. The clock goes beside the wind,
+// `on.point` hears the entry that's clicked, tapped or dragged to. The clock goes beside the wind,
 // and the children are laid on top.
 pub view Stadium(
   turn: Turn,
@@ -21,7 +25,8 @@ pub view Stadium(
   clock: view(),
   children: view(),
 ) {
-  var is_pressed = false
+  var press: PointerEvent? = none  // How the pointer went down, until it's let go.
+  var is_dragging = false
 
   live lens =
     camera.following(turn, if aim is :legal(target, _) { target.place() } else { kicked?.place() })
@@ -31,19 +36,32 @@ pub view Stadium(
 
   fn point(event: PointerEvent) { on.point(@lens.entry_at(event.x * 100.0 / event.width)) }
 
+  fn follow(event: PointerEvent) {
+    start = @press else return
+    if event.id != start.id { return }
+    (across, down) =
+      ((event.client_x - start.client_x).abs(), (event.client_y - start.client_y).abs())
+    if across >= least_drag and across > down { @is_dragging = true }
+    if @is_dragging { point(event) }
+  }
+
   <div
     id="stadium"
     class="stadium"
+    role="presentation"
     class.steerable={is_steerable}
     // This leaves the focus on the word or the slider, so that Enter still kicks.
     on.mousedown={event.prevent_default()}
     on.pointerdown={
-      @is_pressed = true
-      point(event)
+      if event.button != 0 { return }
+      @press = event
+      @is_dragging = not event.touch and not event.pen
+      follow(event)
     }
-    on.pointermove={if @is_pressed { point(event) }}
-    on.pointerup={@is_pressed = false}
-    on.pointercancel={@is_pressed = false}
+    on.pointermove={follow(event)}
+    on.pointerup={@press = none}
+    on.pointercancel={@press = none}
+    on.click={if not @is_dragging { point(event) }}
   >
     <div class="signs"><WindSign turn={turn}/>clock()</div>
     <Overview camera={@lens} ball={turn.ball}/>

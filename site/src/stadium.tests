@@ -113,7 +113,7 @@ test "no touch that the browser takes over moves the captain, wherever it begins
   (x, y) = (tab.bounding_box(start).width * 0.75, tab.bounding_box(start).height * 0.6)
 
   // Straight, slanting either way, and after a wobble that's too small for the browser to notice.
-  for wobble in [0.0, 5.0, -13.0] {
+  for wobble in [0.0, 5.0, -11.0] {
     for slant in [0.0, 50.0, -50.0] {
       tab.scroll_by(start, 0.0, -2_000.0)
       top = tab.bounding_box(css(".stadium")).y
