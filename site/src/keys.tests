@@ -1,6 +1,8 @@
 // These press keys wherever the focus happens to be, as a player does.
-import test_tabs { BrowserTab, css }
-import ./playing { latest_play, open_match, press_letters, settle }
+import test_tabs { BoundingBox, BrowserTab, css }
+import ./playing {
+  captain_post, latest_play, open_match, press_letters, settle, stand_still, text_of,
+}
 
 with test_tabs
 
@@ -30,4 +32,122 @@ test "after a dialog or a button, the player carries on typing" {
   settle()
   expect tab.count(css("dialog")) == 0
   expect latest_play(tab) == ["Johnson cuts out Poe’s kick.", "mingle → pencil +560 → prolong"]
+}
+
+// Clicks a place in the window, even if what's there is disabled or isn't a control.
+fn click_on(tab: BrowserTab, box: BoundingBox) {
+  page = tab.bounding_box(css("html"))
+  tab.point_at(css("html"), box.x + box.width / 2.0 - page.x, box.y + box.height / 2.0 - page.y)
+  tab.pointer_down()
+  tab.pointer_up()
+}
+
+type Exit = escape | button | outside
+
+fn Exit.close_any_dialog(self, tab: BrowserTab) {
+  if tab.count(css("dialog")) == 0 { return }
+  match self {
+    :escape => tab.press("escape")
+    :button => tab.click(if tab.is_visible("Play on") { "Play on" } else { "Back to the match" })
+    :outside => click_on(tab, BoundingBox { x: 5.0, y: 5.0, width: 0.0, height: 0.0 })
+  }
+
+  // A question stays until it's answered.
+  if tab.is_visible("Play on") { tab.click("Play on") }
+}
+
+// Every button that doesn't end the turn, and some things that aren't buttons.
+fn places_to_click(tab: BrowserTab, buttons: Str) -> List<BoundingBox> {
+  tab.bounding_boxes(css("{buttons}, h1, .tiles, .feed h2"))
+}
+
+test "whatever is clicked on the player's turn, letters go after the word, and Enter kicks" {
+  set_time_limit(3m)
+  exit = each(Exit.all)
+  tab = open_match("shootout-pocket-3", is_muted: true)
+
+  // This leaves the coach's button disabled.
+  if exit == :outside {
+    for left in reverse 1..=3 {
+      tab.click("Ask the coach ({left} left)")
+      stand_still(tab, 2)
+    }
+  }
+
+  for place in places_to_click(tab, "button:not(.row > :last-child)") {
+    tab.type("Your word", "pe")
+    if exit == :button { tab.press("home") }
+    click_on(tab, place)
+    exit.close_any_dialog(tab)
+    press_letters(tab, "nc")
+    expect tab.value("Your word") == "penc" and text_of(tab, ".advice") == "Keep typing…"
+
+    click_on(tab, place)
+    exit.close_any_dialog(tab)
+    tab.press("enter")
+    expect text_of(tab, ".advice") == "That isn’t in this dictionary."
+  }
+}
+
+test "whatever is clicked on the rivals' turn, the arrows move the captain, and Enter lets them kick" {
+  set_time_limit(3m)
+  exit = each(Exit.all)
+  tab = open_match(is_muted: true)
+  stand_still(tab, 1)
+  save = tab.stored(:session, "match")
+  for place in places_to_click(tab, "header button") {
+    tab.store(:session, "match", save, is_heard: false)
+    tab.reload()
+    click_on(tab, place)
+    exit.close_any_dialog(tab)
+    post = captain_post(tab)
+    tab.press("left")
+    expect captain_post(tab) == post - 50
+
+    click_on(tab, place)
+    exit.close_any_dialog(tab)
+    tab.press("enter")
+    expect tab.is_disabled("Let them kick")
+  }
+}
+
+test "a turn that began behind a dialog has the keys once that's closed" {
+  set_time_limit(120s)
+  (code, kicks) = each(("full-pocket-1", 0), ("shootout-pocket-1", 0), ("shootout-pocket-1", 1))
+  tab = open_match(code, is_muted: true)
+  stand_still(tab, kicks)
+  tab.click(if kicks == 0 { "Give up the ball" } else { "Let them kick" })
+  tab.click(each("Laws of the game", "Leave the match"))
+  settle()
+  Exit.button.close_any_dialog(tab)
+  if kicks == 0 {
+    tab.press("enter")
+    expect tab.is_disabled("Let them kick")
+  } else {
+    press_letters(tab, "pen")
+    expect tab.value("Your word") == "pen"
+  }
+}
+
+test "typing carries on after a challenge is turned down, or a reload" {
+  tab = open_match("full-unabridged-1", is_muted: true)
+  press_letters(tab, "pe")
+  tab.visit("/?match=full-pocket-2")
+  take_steps(tab, "Accept, Play on")
+  press_letters(tab, "nc")
+  tab.reload()
+  press_letters(tab, "il")
+  expect tab.value("Your word") == "pencil"
+}
+
+test "the keyboard can press the sound button again and again, and then type" {
+  tab = open_match("full-unabridged-1", is_muted: true)
+  for _ in 0..3 { tab.press("shift+tab") }
+  for (key, is_on) in [("enter", "true"), ("space", "false")] {
+    tab.press(key)
+    expect tab.attribute("Sound", "aria-pressed") == is_on
+  }
+
+  press_letters(tab, "pen")
+  expect tab.value("Your word") == "pen"
 }

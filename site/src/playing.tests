@@ -63,3 +63,7 @@ pub fn guarded(tab: BrowserTab) -> Text { text_of(tab, ".controls label i") }
 pub fn latest_play(tab: BrowserTab) -> List<Text> {
   [text_of(tab, ".feed li:first-child .sentence"), text_of(tab, ".feed li:first-child i")]
 }
+
+pub fn captain_post(tab: BrowserTab) -> Int {
+  tab.value("Captain’s position").to_int() else panic("no post")
+}

@@ -114,6 +114,21 @@ test "every turn of the player's begins in sight, whatever came before it" {
   expect missing(tab, height) == []
 }
 
+test "the turn comes back into sight after a button that the player had to scroll to" {
+  set_time_limit(120s)
+  (width, height) = each((320, 500), (844, 340))
+  tab = open_on_touch_screen("full-unabridged-2", width, height)
+  for buttons in [
+    "Sound",
+    "Laws of the game, Back to the match",
+    "Leave the match, Play on",
+    "Ask the coach (3 left)",
+  ] {
+    for button in buttons.split_text(", ") { tab.tap(button) }
+    expect missing(tab, height) == [] and tab.is_focused("Your word")
+  }
+}
+
 test "the page stays where the player has scrolled it while the clock runs" {
   tab = open_on_touch_screen("full-unabridged-2", 375, 553)
   tab.scroll_by(css("#word"), 0.0, 2_000.0)

@@ -1,17 +1,13 @@
 import test_tabs { BrowserTab, css, wait }
 import ./helpers { at }
 import ./playing {
-  gap, guarded, kick, latest_play, open_match, open_on_touch_screen, settle, stand_still, text_of,
+  captain_post, gap, guarded, kick, latest_play, open_match, open_on_touch_screen, settle, stand_still, text_of,
 }
 
 with test_tabs
 
 test "the wind is announced before the player types" {
   expect text_of(open_match(), ".wind-sign") == "Wind +560 entries"
-}
-
-fn captain_post(tab: BrowserTab) -> Int {
-  tab.value("Captain’s position").to_int() else panic("no post")
 }
 
 test "dragging on the pitch moves the captain, until the pointer is let go" {
