@@ -20,6 +20,10 @@ and SVG, written in Stet. Stet's pages are experimental, and this one has only b
   wind that carries the few longest kicks the whole length of the field. There's none if no entry
   goes forward, as from "ajar" toward Z or "wax" toward A.
 
+The keys follow the turn. After a dialog, or a click on anything that doesn't end the turn, letters go
+at the end of your word and Enter kicks, or the arrow keys move your captain and Enter lets them kick.
+A button that you've reached with Tab takes Enter and Space itself.
+
 ### Extra words
 
 The 12,111 words of the field are its *entries*. The dictionary also has *extra words*, such as
@@ -216,7 +220,7 @@ These are only tested:
   once and as what it was, that a link gives the winds, defenders, landings and score that it always
   has, and that a shootout has the same gales however it's played.
 - The guide words, and which lane lights up.
-- What's in sight on a small screen, and which touches move the captain.
+- What's in sight on a small screen, which touches move the captain, and where the keys go.
 
 Nothing checks how the sounds sound.
 
@@ -228,7 +232,8 @@ It's all in site/src. The rules have no vars or views, and build on each other i
 `report` explain a turn or a match, and `camera`, `flight` and `squad` lay out its picture. `stage` is
 a match as it's shown, `session` has that and the rest of the state, and `saved` keeps it. Buttons start
 and leave a match through `ask`. The views start at `app`, which shows `menu` or `match_screen`.
-`sight` scrolls to the player's turn. The proofs stop at `stage`, except for the one that buttons ask first.
+`sight` scrolls to the player's turn, and `keys` sees that the keyboard reaches it. The proofs stop
+at `stage`, except for the one that buttons ask first.
 
 To add a word or a form, edit more_words.txt or entry_forms.txt, whose marks endings.stet explains.
 That moves no ball in any link or saved match, though it may change a word that Unabridged United
@@ -241,4 +246,5 @@ need another look too.
 
 The page uses Stet's look, dialogs, tooltips and icons. It leaves out the combobox, because
 suggesting words would play the game for you, and extra/data_table, because the lanes and the
-commentary are short lists with no columns to sort.
+commentary are short lists with no columns to sort. It leaves out shortcuts too, because its keys
+aren't a list of commands: any letter has to reach the word box.

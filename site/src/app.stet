@@ -1,5 +1,6 @@
 import widgets/dialog
 import widgets/tooltips
+import ./keys
 import ./match_screen { MatchScreen }
 import ./menu { Menu }
 import ./session
@@ -14,7 +15,7 @@ claim before session.leave() {
 }
 
 view Page() {
-  <main class="page" on.pointerdown={session.begin_touch()} on.pointercancel={session.undo_touch()}>
+  <main class="page" on.keydown={if session.is_playing { keys.press(event) }} on.pointerdown={session.begin_touch()} on.pointercancel={session.undo_touch()}>
     if session.is_playing { <MatchScreen/> } else { <Menu/> }
     <dialog.ConfirmDialog/>
     <tooltips.Tooltips/>

@@ -4,6 +4,7 @@ import ./aim
 import ./coach
 import ./dictionary
 import ./field
+import ./keys
 import ./letters
 import ./session
 import ./sight
@@ -23,6 +24,11 @@ pub view Attack() {
     await sight.keep_turn_in_sight()
   }
 
+  fn kick() {
+    keys.hand_back()
+    session.kick()
+  }
+
   <section class="controls" aria-label="Your kick">
     <h2>
       "Your ball · {squad.name(:home, session.turn.kicker)} to kick toward {session.turn.goal.letter}"
@@ -33,7 +39,7 @@ pub view Attack() {
         "{min(@shared.size, field.letters_needed)} of {field.letters_needed}"
       </span>
     </div>
-    <form on.submit={session.kick()}>
+    <form on.submit={kick()}>
       <input
         id="word"
         class.long={session.typed.size > 12}
@@ -67,7 +73,7 @@ view Coach() {
 
   fn ask() {
     session.ask_coach()
-    Window.focus("word")
+    keys.hand_back()
   }
 
   if session.is_coached and @suggestion is some(target) {

@@ -5,9 +5,6 @@ import ./session
 import ./squad
 import ./tiles { Tiles }
 
-// An arrow key moves the captain by this many entries, since one at a time would take all day.
-const stride = 50
-
 pub view Defend() {
   live kicker = squad.name(:away, session.turn.kicker)
   live is_closing_gale = session.current.period() == :gale
@@ -23,6 +20,7 @@ pub view Defend() {
     }
     <div class="row">
       <button
+        id="their-kick"
         class="primary"
         autofocus={@is_closing_gale and @is_ready}
         disabled={not @is_ready}
@@ -41,16 +39,13 @@ view CaptainSlider() {
   live captain = squad.name(:home, :captain)
   live guarded = session.turn.defense.captain.label()
 
-  fn step(entries: Int) {
-    session.send_captain((session.captain_post + entries).clamp(@leftmost, @rightmost))
-  }
-
   <p>
     "They’ve seen your defenders and chosen a word. Guess where it will land, and drag {@captain} there."
   </p>
   <label>
     <span>"{@captain} guards " <i>{@guarded}</i></span>
     <input
+      id="captain"
       type="range"
       aria-label="Captain’s position"
       aria-valuetext={@guarded}
@@ -60,9 +55,8 @@ view CaptainSlider() {
       max={@rightmost}
       value={session.captain_post}
       on.input={session.send_captain(value)}
-      on.keydown.left.prevent={step(-stride)}
-      on.keydown.right.prevent={step(stride)}
-      on.keydown.enter={session.defend()}
+      // An Enter that's still held was meant for the button that sent the focus here.
+      on.keydown.enter={if not event.repeat { session.defend() }}
     />
   </label>
 }

@@ -49,7 +49,11 @@ fn Exit.close_any_dialog(self, tab: BrowserTab) {
   match self {
     :escape => tab.press("escape")
     :button => tab.click(if tab.is_visible("Play on") { "Play on" } else { "Back to the match" })
-    :outside => click_on(tab, BoundingBox { x: 5.0, y: 5.0, width: 0.0, height: 0.0 })
+    :outside => {
+      tab.point_at(css("dialog"), -20.0, 50.0)
+      tab.pointer_down()
+      tab.pointer_up()
+    }
   }
 
   // A question stays until it's answered.
@@ -150,4 +154,38 @@ test "the keyboard can press the sound button again and again, and then type" {
 
   press_letters(tab, "pen")
   expect tab.value("Your word") == "pen"
+}
+
+test "keys don't reach a match that's behind a dialog or a challenge" {
+  set_time_limit(120s)
+  tab = open_match(is_muted: true)
+  stand_still(tab, 1)
+  before = tab.stored(:session, "match")
+  match each("laws", "question", "challenge") {
+    "laws" => tab.click("Laws of the game")
+    "question" => tab.click("Leave the match")
+    else => tab.visit("/?match=full-pocket-2")
+  }
+
+  tab.click(css("dialog h2, .entry h1"))
+  for key in ["left", "enter"] { tab.press(key) }
+  expect tab.stored(:session, "match") == before
+}
+
+fn hold_enter(tab: BrowserTab) {
+  tab.key_down("enter")
+  for _ in 0..3 { tab.key_repeat("enter") }
+  tab.key_up("enter")
+}
+
+test "an Enter that's held to close the laws doesn't take a kick too" {
+  set_time_limit(120s)
+  (code, kicks) = each(("full-pocket-1", 0), ("full-pocket-1", 1), ("shootout-pocket-1", 1))
+  tab = open_match(code, is_muted: true)
+  stand_still(tab, kicks)
+  press_letters(tab, "pencil")
+  tab.click("Laws of the game")
+  hold_enter(tab)
+  settle()
+  expect tab.count(css("dialog")) == 0 and tab.count(css(".sentence")) == kicks
 }

@@ -5,6 +5,7 @@ import ./attack { Attack }
 import ./breaks { Curtain, FullTime, Interval }
 import ./defend { Defend }
 import ./feed { Feed, Shout }
+import ./keys
 import ./laws { Laws }
 import ./openings { Openings }
 import ./scoreboard { Scoreboard }
@@ -16,11 +17,27 @@ import ./stadium { Stadium }
 pub view MatchScreen() {
   var is_reading_laws = false
 
+  live has_dialog = @is_reading_laws or ask.to_leave.running
+
+  // A dialog that closes would leave the focus on the button that opened it.
+  task carry_on {
+    run while not @has_dialog
+
+    await next_draw()
+    keys.hand_back()
+  }
+
+  // Someone who has come to the button by keyboard may want to press it again.
+  fn toggle_sound(event: PointerEvent) {
+    sound.toggle()
+    if event.click_count > 0 { keys.hand_back() }
+  }
+
   <header class="masthead">
     <h1>"The Dictionary Goalkeeper"</h1>
     <Scoreboard/>
     <div class="tools">
-      <Tool label="Sound" aria-pressed={sound.is_on} on.click={sound.toggle()}>
+      <Tool label="Sound" aria-pressed={sound.is_on} on.click={toggle_sound(event)}>
         if sound.is_on { <Icon name={icons.volume_2}/> } else { <Icon name={icons.volume_x}/> }
       </Tool>
       <Tool label="Laws of the game" on.click={@is_reading_laws = true}>
@@ -39,7 +56,7 @@ pub view MatchScreen() {
   >
     view clock() {
       if session.can_move(:home) and session.current.fixture.rival.seconds is some(seconds) {
-        <ShotClock seconds={seconds} is_paused={@is_reading_laws or ask.to_leave.running}/>
+        <ShotClock seconds={seconds} is_paused={@has_dialog}/>
       }
     }
     if session.landed is some(play) { <Shout play={play}/> }
