@@ -1,7 +1,8 @@
 // These press keys wherever the focus happens to be, as a player does.
 import test_tabs { BoundingBox, BrowserTab, css }
+import ./helpers { at }
 import ./playing {
-  captain_post, latest_play, open_match, press_letters, settle, stand_still, text_of,
+  captain_post, gap, guarded, latest_play, open_match, press_letters, settle, stand_still, text_of,
 }
 
 with test_tabs
@@ -188,4 +189,66 @@ test "an Enter that's held to close the laws doesn't take a kick too" {
   hold_enter(tab)
   settle()
   expect tab.count(css("dialog")) == 0 and tab.count(css(".sentence")) == kicks
+}
+
+fn open_rivals_turn() -> BrowserTab {
+  tab = open_match(is_muted: true)
+  stand_still(tab, 1)
+  tab
+}
+
+// The rivals' first kick lands on "highland".
+fn drag_to_highland(tab: BrowserTab) {
+  tab.point_at(css(".stadium"), 600.0, 200.0)
+  tab.pointer_down()
+  tab.point_at(css(".stadium"), 259.0, 200.0)
+  tab.pointer_up()
+  expect (captain_post(tab) - at("highland")).abs() < 20
+}
+
+fn tab_to(tab: BrowserTab, target: Str) {
+  for _ in 0..10 {
+    if not tab.is_focused(target) { tab.press("tab") }
+  }
+
+  expect tab.is_focused(target)
+}
+
+fn said_after_enter(tab: BrowserTab) -> Text {
+  tab.press("enter")
+  settle()
+  latest_play(tab)[0]
+}
+
+test "after a click on a gap, the arrows move the captain on, and Enter leaves him where he stands" {
+  set_time_limit(120s)
+  tab = open_rivals_turn()
+  tab.click(gap("keystone – lot"))
+  expect guarded(tab) == "latter – lifestyle"
+  tab.press("left")
+  expect guarded(tab) == "landfall – leopard"
+  take_steps(tab, "Laws of the game, Back to the match")
+  tab.press("right")
+  expect guarded(tab) == "latter – lifestyle"
+  drag_to_highland(tab)
+  expect said_after_enter(tab) == "Woolf cuts out Murray’s kick."
+}
+
+test "Enter lets the rivals kick after a click on a gap" {
+  tab = open_rivals_turn()
+  tab.click(gap("hearten – ibex"))
+  expect said_after_enter(tab) == "Woolf cuts out Murray’s kick."
+}
+
+test "choosing a gap by keyboard doesn't take the kick, and the next Enter does" {
+  tab = open_rivals_turn()
+  tab_to(tab, gap("hearten – ibex"))
+  match each("enter", "space", "held") {
+    "held" => hold_enter(tab)
+    key => tab.press(key)
+  }
+
+  settle()
+  expect guarded(tab) == "hew – houseboat" and tab.count(css(".sentence")) == 1
+  expect said_after_enter(tab) == "Woolf cuts out Murray’s kick."
 }
