@@ -1,9 +1,11 @@
 // These press keys wherever the focus happens to be, as a player does.
+import json
 import test_tabs { BoundingBox, BrowserTab, css }
 import ./helpers { at }
 import ./playing {
   captain_post, gap, guarded, latest_play, open_match, press_letters, settle, stand_still, text_of,
 }
+import ./saved
 
 with test_tabs
 
@@ -251,4 +253,47 @@ test "choosing a gap by keyboard doesn't take the kick, and the next Enter does"
   settle()
   expect guarded(tab) == "hew – houseboat" and tab.count(css(".sentence")) == 1
   expect said_after_enter(tab) == "Woolf cuts out Murray’s kick."
+}
+
+type Way = click_gap | press_gap | drag | tap_pitch | click_slider | arrow
+
+fn Way.move_captain(self, tab: BrowserTab) {
+  match self {
+    :click_gap => tab.click(gap("keystone – lot"))
+    :press_gap => tab.press_in(gap("indolent – jagged"), "space")
+    :drag => drag_to_highland(tab)
+    :tap_pitch => tab.tap(css(".stadium"))
+    :click_slider => tab.click("Captain’s position")
+    :arrow => tab.press("right")
+  }
+}
+
+test "however the captain was last moved, and wherever the focus was, the keys go on from there" {
+  set_time_limit(3m)
+  way = each(Way.all)
+  tab = open_rivals_turn()
+  save = tab.stored(:session, "match")
+  for focus in ["Captain’s position", gap("maniac – marauder"), "Sound", css(".feed ol")] {
+    tab.store(:session, "match", save, is_heard: false)
+    tab.reload()
+    tab.focus(focus)
+    way.move_captain(tab)
+    post = captain_post(tab)
+    tab.press("left")
+    expect captain_post(tab) == post - 50
+
+    tab.focus(focus)
+    way.move_captain(tab)
+    left_at = captain_post(tab)
+    tab.press("enter")
+    kept = json.decode<saved.Match>(tab.stored(:session, "match") else "")
+    expect kept.moves == [:give_up, :defend(left_at)]
+  }
+}
+
+test "a turn has the keys as it begins, though a button was clicked while the last was shown" {
+  tab = open_match(is_muted: true)
+  take_steps(tab, "Give up the ball, Sound, Sound")
+  settle()
+  expect said_after_enter(tab) == "Murray finds a teammate."
 }

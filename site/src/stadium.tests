@@ -140,6 +140,17 @@ test "the captain doesn't stir for a finger that has only landed, or for a right
   expect guarded(tab) == "hew – houseboat"
 }
 
+test "moving the captain doesn't scroll the pitch away" {
+  set_time_limit(120s)
+  tab = open_guarding_highland(375, 553)
+  tab.scroll_by(css(".stadium"), 0.0, -2_000.0)
+  top = tab.bounding_box(css(".stadium")).y
+  for target in [css(".stadium"), gap("keystone – lot")] {
+    tab.tap(target)
+    expect tab.bounding_box(css(".stadium")).y == top
+  }
+}
+
 test "a tap or a sideways drag on the slider moves the captain" {
   set_time_limit(120s)
   tab = open_guarding_highland(390, 664)
