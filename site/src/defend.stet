@@ -1,6 +1,7 @@
 // The controls for the rivals' kick, where the player guesses where it will come down.
 import ./camera
 import ./dictionary
+import ./keys
 import ./session
 import ./squad
 import ./tiles { Tiles }
@@ -54,7 +55,7 @@ view CaptainSlider() {
       min={@leftmost}
       max={@rightmost}
       value={session.captain_post}
-      on.input={session.send_captain(value)}
+      on.input={keys.move_captain(value)}
       // An Enter that's still held was meant for the button that sent the focus here.
       on.keydown.enter={if not event.repeat { session.defend() }}
     />

@@ -1,6 +1,7 @@
 // Sees that the player's keys reach the turn, whatever they've just clicked.
 import browser
 import ./camera
+import ./dictionary { Entry }
 import ./session
 import ./sight
 
@@ -19,6 +20,13 @@ pub fn hand_back() {
     control = document.query_selector(if session.can_steer() { "#captain" } else { "#their-kick" })
     if control?.as<HTMLElement>() is some(element) { element.focus(prevent_scroll: true) }
   }
+}
+
+// However the player moves the captain, the keys then go on from there.
+pub fn move_captain(post: Entry) {
+  if not session.can_steer() { return }
+  session.send_captain(post)
+  hand_back()
 }
 
 // Hears every key of a match, wherever the focus is. A button keeps its own Enter and Space.

@@ -52,7 +52,7 @@ pub view MatchScreen() {
     kicked={session.showing?.target}
     progress={session.progress}
     is_steerable={session.can_steer()}
-    on.point={session.send_captain(value)}
+    on.point={keys.move_captain(value)}
   >
     view clock() {
       if session.can_move(:home) and session.current.fixture.rival.seconds is some(seconds) {

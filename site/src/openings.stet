@@ -1,4 +1,5 @@
 // The list of open lanes: words to aim between when attacking, and gaps to close when defending.
+import ./keys
 import ./lanes { Opening }
 import ./session
 import ./turn { Turn }
@@ -44,7 +45,7 @@ view Gap(turn: Turn, opening: Opening) {
         class="plain lane"
         class.chosen={gap.has(session.captain_post)}
         disabled={not session.can_move(:away)}
-        on.click={session.send_captain(gap.middle())}
+        on.click={keys.move_captain(gap.middle())}
       >
         <i>{gap.label()}</i>
         <small>{@words}</small>
