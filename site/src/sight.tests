@@ -4,7 +4,7 @@ import test_tabs { BrowserTab, css, wait }
 import ./fixture
 import ./game { Game, Move }
 import ./helpers { to }
-import ./playing { open_on_touch_screen, press_letters, stand_still, text_of }
+import ./playing { open_match, open_on_touch_screen, press_letters, stand_still, text_of }
 import ./saved
 
 with test_tabs
@@ -137,4 +137,30 @@ test "the page stays where the player has scrolled it while the clock runs" {
   tab.resize(375, 600)
   wait(3s)
   expect cut_off(tab, 600, [".wind-sign", ".feed"]) == [".wind-sign"]
+}
+
+// Whether the element is within the part of the dialog that shows.
+fn shows_in_dialog(tab: BrowserTab, target: Str) -> Bool {
+  (dialog, box) = (tab.bounding_box(css("dialog")), tab.bounding_box(target))
+  0.0 <= dialog.y <= box.y and box.y + box.height <= dialog.y + dialog.height
+}
+
+fn shows_start_of_laws(tab: BrowserTab) -> Bool {
+  shows_in_dialog(tab, css("dialog h2"))
+    and shows_in_dialog(tab, css("dl > div", showing: "Type another word"))
+}
+
+test "the laws open at the heading and the first law, every time" {
+  set_time_limit(120s)
+  (width, height) = each((390, 664), (1_366, 625))
+  tab = open_match("full-unabridged-2")
+  tab.resize(width, height)
+  for _ in 0..2 {
+    tab.click("Laws of the game")
+    wait(1s)
+    expect shows_start_of_laws(tab)
+    tab.scroll_by(css("dialog"), 0.0, 2_000.0)
+    expect shows_in_dialog(tab, "Back to the match") and not shows_start_of_laws(tab)
+    tab.click("Back to the match")
+  }
 }
