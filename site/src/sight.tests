@@ -164,3 +164,17 @@ test "the laws open at the heading and the first law, every time" {
     tab.click("Back to the match")
   }
 }
+
+test "every dialog opens at its heading, on any screen" {
+  set_time_limit(3m)
+  tab = open_on_touch_screen("full-pocket-1", 390, 664)
+  for (width, height) in screens {
+    tab.resize(width, height)
+    for button in ["Laws of the game", "Leave the match"] {
+      tab.tap(button)
+      wait(1s)
+      expect (width, height, shows_in_dialog(tab, css("dialog h2"))) == (width, height, true)
+      tab.press("escape")
+    }
+  }
+}
