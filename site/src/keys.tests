@@ -297,3 +297,14 @@ test "a turn has the keys as it begins, though a button was clicked while the la
   settle()
   expect said_after_enter(tab) == "Murray finds a teammate."
 }
+
+test "the keyboard alone can open the laws and close them" {
+  tab = open_match(is_muted: true)
+  tab.focus("Laws of the game")
+  hold_enter(tab)
+  tab_to(tab, "Back to the match")
+  tab.press(each("enter", "space"))
+  expect tab.count(css("dialog")) == 0
+    and tab.is_focused("Your word")
+    and tab.value("Your word") == ""
+}

@@ -1,3 +1,4 @@
+h2 { outline: none; }
 dl { display: grid; grid-template-columns: 1fr; gap: 0.6rem; margin-block: 0.75rem; }
 dl > div { display: block; }
 dt, dd { display: inline; margin: 0; }
