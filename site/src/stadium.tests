@@ -1,7 +1,8 @@
 import test_tabs { BrowserTab, css, wait }
 import ./helpers { at }
 import ./playing {
-  captain_post, gap, guarded, kick, latest_play, open_match, open_on_touch_screen, settle, stand_still, text_of,
+  captain_post, gap, guarded, kick, latest_play, open_match, open_on_touch_screen, settle,
+  stand_still, text_of,
 }
 
 with test_tabs
@@ -149,6 +150,16 @@ test "moving the captain doesn't scroll the pitch away" {
     tab.tap(target)
     expect tab.bounding_box(css(".stadium")).y == top
   }
+}
+
+test "a double click on a dialog's button doesn't reach the pitch behind it" {
+  tab = open_match(is_muted: true)
+  stand_still(tab, 1)
+  post = captain_post(tab)
+  tab.click("Leave the match")
+  expect tab.bounding_box("Play on").overlaps(tab.bounding_box(css(".pitch")))
+  tab.double_click("Play on")
+  expect captain_post(tab) == post
 }
 
 test "a tap or a sideways drag on the slider moves the captain" {
