@@ -48,20 +48,25 @@ pub view Stadium(
   <div
     id="stadium"
     class="stadium"
-    role="presentation"
     class.steerable={is_steerable}
-    // This leaves the focus on the word or the slider, so that Enter still kicks.
-    on.mousedown={event.prevent_default()}
+    // This hears a mouse as it's pressed, and a finger only once that has turned out to be a tap.
+    on.mousedown={
+      // This leaves the focus on the word or the slider, so that Enter still kicks.
+      event.prevent_default()
+
+      // The first half of a double click may have been on a dialog that has since closed.
+      if event.button == 0 and event.click_count <= 1 {
+        @is_dragging = true
+        point(event)
+      }
+    }
     on.pointerdown={
-      if event.button != 0 { return }
-      @press = event
-      @is_dragging = not event.touch and not event.pen
-      follow(event)
+      if event.button == 0 { @press = event }
+      @is_dragging = false
     }
     on.pointermove={follow(event)}
     on.pointerup={@press = none}
     on.pointercancel={@press = none}
-    on.click={if not @is_dragging { point(event) }}
   >
     <div class="signs"><WindSign turn={turn}/>clock()</div>
     <Overview camera={@lens} ball={turn.ball}/>
