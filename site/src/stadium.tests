@@ -162,6 +162,18 @@ test "a double click on a dialog's button doesn't reach the pitch behind it" {
   expect captain_post(tab) == post
 }
 
+test "a pinch on the pitch doesn't move the captain" {
+  set_time_limit(120s)
+  tab = open_guarding_highland(390, 664)
+  tab.finger_down(css(".stadium"), 160.0, 150.0)
+  tab.finger_down(css(".stadium"), 220.0, 150.0, finger: 2)
+  tab.finger_move(css(".stadium"), 100.0, 150.0)
+  tab.finger_move(css(".stadium"), 280.0, 150.0, finger: 2)
+  tab.finger_up()
+  tab.finger_up(finger: 2)
+  expect guarded(tab) == "hew – houseboat"
+}
+
 test "a tap or a sideways drag on the slider moves the captain" {
   set_time_limit(120s)
   tab = open_guarding_highland(390, 664)
