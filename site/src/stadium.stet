@@ -61,7 +61,8 @@ pub view Stadium(
       }
     }
     on.pointerdown={
-      if event.button == 0 { @press = event }
+      // A second finger makes it a pinch.
+      @press = if event.button == 0 and @press is none { event } else { none }
       @is_dragging = false
     }
     on.pointermove={follow(event)}
