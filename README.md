@@ -22,8 +22,8 @@ and SVG, written in Stet. Stet's pages are experimental, and this one has only b
 
 The keys follow the turn. After a dialog, or a click on anything that doesn't end the turn, letters go
 at the end of your word and Enter kicks, or the arrow keys move your captain and Enter lets them kick.
-A button that you've reached with Tab takes Enter and Space itself. Choosing a gap that way only moves
-the captain, and the next Enter lets them kick.
+A button that you've reached with Tab takes Enter and Space itself. Choosing a gap that way
+only moves the captain, and the next Enter lets them kick.
 
 ### Extra words
 
@@ -94,19 +94,22 @@ that's abandoned isn't counted.
 
 ### Small screens
 
-As each of your turns begins, as you type, and when you turn the phone, the page scrolls just far
-enough to show the wind, any shot clock and the word box. It doesn't undo your own scrolling otherwise.
-These are the smallest screens that this holds for, in pixels of the page:
+On your turn, the page scrolls just far enough to show the wind, any shot clock and the word box. It
+does that as the turn begins, as you type, after a button or a dialog, and when the phone is turned or
+its keyboard comes up. Otherwise it stays where you've scrolled it. These are the smallest screens that
+this holds for, in pixels of the page:
 
 | Screen | At least | What's in sight |
 |-|-|-|
 | Upright | 320 × 500 | The wind, the clock, the box and the whole pitch |
 | On its side | 480 × 260 | The wind, the clock and the box. The pitch is cut off if the screen is under 500 high |
-| Above a keyboard | 320 × 300 | The same |
+| Above a keyboard | 320 × 300 | As on its side |
 
 Lanes that don't fit between the pitch and the box scroll by themselves. The page asks the browser to
 leave a phone's keyboard out of the screen's height. One that doesn't, such as Safari, may still hide
 the wind and the clock while its keyboard is up. No real phone or keyboard has been tried.
+
+The laws open at their heading on any screen.
 
 ### Closing gales
 

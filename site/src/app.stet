@@ -15,7 +15,12 @@ claim before session.leave() {
 }
 
 view Page() {
-  <main class="page" on.keydown={if session.is_playing { keys.press(event) }} on.pointerdown={session.begin_touch()} on.pointercancel={session.undo_touch()}>
+  <main
+    class="page"
+    on.keydown={if session.is_playing { keys.press(event) }}
+    on.pointerdown={session.begin_touch()}
+    on.pointercancel={session.undo_touch()}
+  >
     if session.is_playing { <MatchScreen/> } else { <Menu/> }
     <dialog.ConfirmDialog/>
     <tooltips.Tooltips/>

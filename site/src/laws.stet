@@ -7,7 +7,9 @@ import ./vocabulary
 pub view Laws(on.close) {
   <dialog.Dialog aria-label="Laws of the game" on.close={on.close()}>
     // The dialog opens scrolled to whatever has the focus. Enter stands for its only button.
-    <h2 tabindex="-1" autofocus on.keydown.enter.prevent={if not event.repeat { on.close() }}>"Laws of the game"</h2>
+    <h2 tabindex="-1" autofocus on.keydown.enter.prevent={if not event.repeat { on.close() }}>
+      "Laws of the game"
+    </h2>
     <dl>
       <Law term="kick">
         "Type another word, up to {field.range.with_commas()} entries from the ball, that has three different "
