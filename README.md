@@ -20,7 +20,7 @@ and SVG, written in Stet. Stet's pages are experimental, and this one has only b
   wind that carries the few longest kicks the whole length of the field. There's none if no entry
   goes forward, as from "ajar" toward Z or "wax" toward A.
 
-The keys follow the turn. After a dialog, or a click on anything that doesn't end the turn, letters go
+The keys follow the turn. After a dialog, or a click on a button that doesn't end the turn, letters go
 at the end of your word and Enter kicks, or the arrow keys move your captain and Enter lets them kick.
 A button that you've reached with Tab takes Enter and Space itself. Choosing a gap that way
 only moves the captain, and the next Enter lets them kick.
