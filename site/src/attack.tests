@@ -35,6 +35,17 @@ test "the tally counts different letters, up to the three that are needed" {
   expect text_of(tab, ".tally") == tally
 }
 
+test "a letter that the ball's word repeats lights only its first tile" {
+  tab = open_match()
+  kick(tab, "pencil")
+  tab.type("Your word", "spoon")
+  expect ball_word(tab) == "prolong" and text_of(tab, ".tally") == "3 of 3"
+  expect tab.texts(css(".tiles .lit")) == ["p", "o", "n"]
+  expect text_of(tab, ".tiles .lit:nth-child(3)") == "o"
+  expect tab.texts(css(".tiles .repeat")) == ["o"]
+  expect text_of(tab, ".tiles .repeat:nth-child(5)") == "o"
+}
+
 test "the longest word fits in the box" {
   limit = open_match().attribute("Your word", "maxlength") else panic("the box has no limit")
   expect limit.to_int() is some(room)

@@ -1,6 +1,6 @@
-import test_tabs { css }
+import test_tabs { css, wait }
 import ./letters
-import ./playing { advice_on, ball_word, kick, open_match, stand_still, text_of }
+import ./playing { advice_on, ball_word, kick, open_match, settle, stand_still, text_of }
 
 with test_tabs
 
@@ -74,6 +74,30 @@ test "a player who finds every gale's word wins the shootout" {
   expect tab.count(css(".confetti")) == 1
   tab.click("Choose another match")
   expect text_of(tab, ".record") == "Won 1, drew 0, lost 0"
+}
+
+test "the crowd cheers only while a goal is shown, and a draw gets no confetti" {
+  set_time_limit(120s)
+  tab = open_match("shootout-pocket-1", is_muted: true)
+  tab.type("Your word", "database")
+  tab.press("enter")
+  wait(3s)
+  expect tab.count(css(".stands.cheering")) == 0
+  wait(2s)
+  expect text_of(tab, ".shout strong") == "Keeper’s goal!"
+    and tab.count(css(".stands.cheering")) == 1
+  settle()
+  expect tab.count(css(".stands.cheering")) == 0
+  expect tab.is_visible(
+    "Nobody can stop this one. You can only hope that Webster hasn’t found the word."
+  )
+
+  stand_still(tab, 1)
+  kick(tab, "desktop")
+  stand_still(tab, 7)
+  expect text_of(tab, ".curtain strong") == "It’s a draw"
+    and text_of(tab, ".curtain span") == "2 – 2"
+  expect tab.count(css(".confetti")) == 0
 }
 
 test "a shootout's kick that falls short isn't the longest kick" {

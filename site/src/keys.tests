@@ -199,6 +199,21 @@ fn open_rivals_turn() -> BrowserTab {
   tab
 }
 
+fn guarded_after(tab: BrowserTab, key: Str, presses: Int) -> Text {
+  for _ in 0..presses { tab.press(key) }
+  guarded(tab)
+}
+
+test "the arrow keys stop the captain at each edge of the picture" {
+  set_time_limit(120s)
+  tab = open_rivals_turn()
+  expect guarded_after(tab, "left", 60) == "gel – godmother"
+  expect guarded_after(tab, "left", 1) == "gel – godmother"
+  expect guarded_after(tab, "right", 1) == "gift – graceful"
+  expect guarded_after(tab, "right", 80) == "nice – objective"
+  expect guarded_after(tab, "right", 1) == "nice – objective"
+}
+
 // The rivals' first kick lands on "highland".
 fn drag_to_highland(tab: BrowserTab) {
   tab.point_at(css(".stadium"), 600.0, 200.0)
@@ -307,4 +322,13 @@ test "the keyboard alone can open the laws and close them" {
   expect tab.count(css("dialog")) == 0
     and tab.is_focused("Your word")
     and tab.value("Your word") == ""
+}
+
+test "Backspace reaches the word from a button" {
+  tab = open_match()
+  press_letters(tab, "pencilz")
+  tab_to(tab, "Ask the coach (3 left)")
+  tab.press("backspace")
+  expect tab.is_focused("Your word") and tab.value("Your word") == "pencil"
+  expect text_of(tab, ".advice") == "Lands in the open on “prolong”, 1,679 forward."
 }

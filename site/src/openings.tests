@@ -1,6 +1,6 @@
 import test_tabs { BrowserTab, css }
 import ./vocabulary
-import ./playing { advice_on, ball_word, open_match, settle, stand_still, text_of }
+import ./playing { advice_on, ball_word, kick, open_match, settle, stand_still, text_of }
 
 with test_tabs
 
@@ -161,6 +161,15 @@ test "the rivals' pass comes down in one of the gaps" {
   expect first <= "inferior" <= last
   stand_still(tab, 1)
   expect text_of(tab, ".feed li:first-child").contains("mineral → juvenile +340 → inferior")
+}
+
+test "no gap is listed when the rivals have no word that goes forward" {
+  tab = open_match()
+  kick(tab, "lonesome")
+  stand_still(tab, 1)
+  expect ball_word(tab) == "jig" and text_of(tab, ".openings h2") == "Gaps they can reach"
+  expect tab.count(css(".lane")) == 0
+  expect text_of(tab, ".openings p") == "There’s no open word ahead."
 }
 
 fn counts(tab: BrowserTab) -> List<Text> { tab.texts(css(".lane small")) }

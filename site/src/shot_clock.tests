@@ -17,6 +17,14 @@ test "a player who runs out of time is tackled" {
   expect tab.count(css(".sentence")) == 1 and tab.count(css(".shot-clock")) == 0
 }
 
+test "the clock turns red with eight seconds left" {
+  tab = open_match("full-unabridged-1")
+  wait(16s)
+  expect text_of(tab, ".shot-clock") == "9 s" and tab.count(css(".shot-clock.urgent")) == 0
+  wait(1s)
+  expect text_of(tab, ".shot-clock.urgent") == "8 s"
+}
+
 test "a kick in the last second stands, and the next one gets the full time" {
   tab = open_match("full-concise-1")
   wait(44_500ms)
