@@ -1,4 +1,4 @@
-import ./helpers { at, sample_turn }
+import ./samples { at, sample_turn }
 
 fn said(typed: Str, turn: Turn = sample_turn(), has_tried: Bool = false) -> Text {
   on_aim(turn, aim.assess(turn, typed), has_tried).text

@@ -1,4 +1,4 @@
-import ./helpers { at, sample_turn, to }
+import ./samples { at, sample_turn, to }
 
 expect assess(sample_turn(), "  ") == :blank
 expect assess(sample_turn(), "nobl") == :unfinished(at("noble"))

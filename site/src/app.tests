@@ -1,5 +1,5 @@
 import test_tabs { BrowserTab, css, open_tab, wait }
-import ./playing { open_match, settle, stand_still, text_of }
+import ./page_steps { open_match, settle, stand_still, text_of }
 import ./vocabulary
 
 with test_tabs

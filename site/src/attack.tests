@@ -1,6 +1,6 @@
 import test_tabs { css }
+import ./page_steps { advice_on, ball_word, kick, open_match, settle, stand_still, text_of }
 import ./vocabulary
-import ./playing { advice_on, ball_word, kick, open_match, settle, stand_still, text_of }
 
 with test_tabs
 

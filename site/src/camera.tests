@@ -1,6 +1,6 @@
 import random
-import ./helpers { sample_turn }
 import ./rivals { Rival }
+import ./samples { sample_turn }
 
 test "the ball, the word and the landing are all in view" (
   goal: field.End,

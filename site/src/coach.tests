@@ -1,5 +1,5 @@
-import ./helpers { at, extra_kicks, sample_turn }
 import ./field
+import ./samples { at, extra_kicks, sample_turn }
 
 expect clue("pencil") == "pe_ci_" and clue("cat") == "ca_"
 

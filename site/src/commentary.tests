@@ -1,4 +1,4 @@
-import ./helpers { at, sample_turn, to }
+import ./samples { at, sample_turn, to }
 import ./turn { Turn }
 
 fn told(play: Play) -> Text { "{headline(play) else "-"} {sentence(play)}" }

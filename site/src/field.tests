@@ -1,4 +1,4 @@
-import ./helpers { at, to }
+import ./samples { at, to }
 
 test "a kick needs three different letters of the ball's word" {
   expect find_foul(at("melon"), to("noble")) is none

@@ -1,4 +1,4 @@
-import ./helpers { sample_turn }
+import ./samples { sample_turn }
 
 test "a flight ends where the rules say that it lands" (
   ball: Entry,

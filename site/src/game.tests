@@ -1,5 +1,5 @@
-import ./helpers { at, to }
 import ./rivals { Rival }
+import ./samples { at, to }
 
 fn new_match(seed: u32 = 1) -> Game { Game(Fixture { format: :full, rival: :concise, seed }) }
 

@@ -1,4 +1,4 @@
-import ./helpers { at }
+import ./samples { at }
 
 fn between(ball: Str, first: Str, last: Str) -> Text {
   label(at(ball), Stretch { first: at(first), last: at(last) })

@@ -1,10 +1,10 @@
 // These press keys wherever the focus happens to be, as a player does.
 import json
 import test_tabs { BoundingBox, BrowserTab, css }
-import ./helpers { at }
-import ./playing {
+import ./page_steps {
   captain_post, gap, guarded, latest_play, open_match, press_letters, settle, stand_still, text_of,
 }
+import ./samples { at }
 import ./saved
 
 with test_tabs

@@ -1,4 +1,4 @@
-import ./helpers { at, extra_kicks, sample_turn, to }
+import ./samples { at, extra_kicks, sample_turn, to }
 import ./turn { Team }
 
 test "the lanes are the defenders' stretches, moved back by the wind" {

@@ -1,6 +1,6 @@
 import test_tabs { css, role, wait }
 import ./dictionary
-import ./playing { ball_word, kick, open_match, settle, stand_still, text_of }
+import ./page_steps { ball_word, kick, open_match, settle, stand_still, text_of }
 
 with test_tabs
 

@@ -1,5 +1,5 @@
 import test_tabs { css, open_tab }
-import ./playing { text_of }
+import ./page_steps { text_of }
 
 with test_tabs
 

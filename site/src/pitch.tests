@@ -1,7 +1,7 @@
 // These measure the drawing in a real browser, against the words that it stands for.
 import test_tabs { BrowserTab, css, wait }
-import ./helpers { at }
-import ./playing { open_match, stand_still }
+import ./page_steps { open_match, stand_still }
+import ./samples { at }
 
 with test_tabs
 

@@ -1,4 +1,4 @@
-import ./helpers { at, sample_turn, to }
+import ./samples { at, sample_turn, to }
 
 const friendly = Fixture { format: :full, rival: :pocket, seed: 0 }
 

@@ -1,4 +1,4 @@
-import ./helpers { at, sample_turn, to }
+import ./samples { at, sample_turn, to }
 import ./turn { Turn }
 
 test "a report counts only what the player did" {

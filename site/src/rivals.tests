@@ -1,6 +1,6 @@
 import test_tabs { BrowserTab, css, wait }
-import ./helpers { at, sample_turn }
-import ./playing { open_match, settle, stand_still, text_of }
+import ./page_steps { open_match, settle, stand_still, text_of }
+import ./samples { at, sample_turn }
 
 test "a rival has a legal word wherever the ball is" (rival: Rival, ball: Entry, seed: u32) {
   var rng = random.new(seed)

@@ -1,6 +1,6 @@
 import test_tabs { BrowserTab, css, open_blank_tab, open_tab, wait }
 import ./game { Game }
-import ./playing { ball_word, kick, open_match, settle, stand_still, text_of }
+import ./page_steps { ball_word, kick, open_match, settle, stand_still, text_of }
 
 with test_tabs
 

@@ -1,5 +1,5 @@
 import test_tabs { BrowserTab, becomes_true, css, wait }
-import ./playing { kick, open_match, settle, text_of }
+import ./page_steps { kick, open_match, settle, text_of }
 
 with test_tabs
 

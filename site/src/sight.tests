@@ -3,8 +3,8 @@ import json
 import test_tabs { BrowserTab, css, wait }
 import ./fixture
 import ./game { Game, Move }
-import ./helpers { to }
-import ./playing { open_match, open_on_touch_screen, press_letters, stand_still, text_of }
+import ./page_steps { open_match, open_on_touch_screen, press_letters, stand_still, text_of }
+import ./samples { to }
 import ./saved
 
 with test_tabs

@@ -1,9 +1,9 @@
 import test_tabs { BrowserTab, css, wait }
-import ./helpers { at }
-import ./playing {
+import ./page_steps {
   captain_post, gap, guarded, kick, latest_play, open_match, open_on_touch_screen, settle,
   stand_still, text_of,
 }
+import ./samples { at }
 
 with test_tabs
 

@@ -1,4 +1,4 @@
-import ./helpers { at }
+import ./samples { at }
 
 // It begins on "mingle", with a wind of 560.
 fn usual_match() -> Stage { Stage(Fixture { format: :full, rival: :pocket, seed: 1 }) }

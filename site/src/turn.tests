@@ -1,4 +1,4 @@
-import ./helpers { at, sample_turn, to }
+import ./samples { at, sample_turn, to }
 
 test "it's where the ball comes down that counts, and not the word that was typed" {
   turn = sample_turn()

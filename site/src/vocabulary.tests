@@ -1,4 +1,4 @@
-import ./helpers { at }
+import ./samples { at }
 
 fn heads(list: Str) -> List<Text> {
   list.words().list().map(item => Text(item.cut('=').0.cut('/').0))

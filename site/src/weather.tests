@@ -1,4 +1,4 @@
-import ./helpers { at }
+import ./samples { at }
 
 test "a breeze is never a gale" (seed: u32) {
   var rng = random.new(seed)

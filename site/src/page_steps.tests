@@ -1,4 +1,4 @@
-// Steps that the page tests share.
+// Steps that the page tests share: opening a match, playing it, and reading the screen.
 import test_tabs { BrowserTab, css, open_blank_tab, wait }
 
 // The usual match begins on "mingle", with a wind of 560. A long one is much quicker if it's muted,

@@ -1,3 +1,4 @@
+// Words and turns for tests to use. Steps that need a page are in page_steps.tests.
 import ./defense { Defense, Stretch }
 import ./dictionary { Entry }
 import ./field

@@ -1,7 +1,8 @@
 // These referee a match from what's on the screen, and share none of the rules' code.
 import test_tabs { BrowserTab, css, wait }
-import ./helpers { at }
-import ./playing { ball_word, open_match, settle, stand_still, text_of }
+import ./dictionary
+import ./page_steps { ball_word, open_match, settle, stand_still, text_of }
+import ./samples { at }
 import ./vocabulary
 
 with test_tabs
