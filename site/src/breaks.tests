@@ -1,6 +1,8 @@
 import test_tabs { css, wait }
 import ./letters
-import ./page_steps { advice_on, ball_word, kick, open_match, settle, stand_still, text_of }
+import ./page_steps {
+  advice_on, ball_word, kick, open_match, settle, stand_still, start_kick, text_of,
+}
 
 with test_tabs
 
@@ -79,8 +81,7 @@ test "a player who finds every gale's word wins the shootout" {
 test "the crowd cheers only while a goal is shown, and a draw gets no confetti" {
   set_time_limit(120s)
   tab = open_match("shootout-pocket-1", is_muted: true)
-  tab.type("Your word", "database")
-  tab.press("enter")
+  start_kick(tab, "database")
   wait(3s)
   expect tab.count(css(".stands.cheering")) == 0
   wait(2s)
@@ -144,8 +145,7 @@ test "in open play, a gale that lands in the open is a pass" {
 test "a kick to an extra word survives a reload, and is told and reported as it was typed" {
   set_time_limit(120s)
   tab = open_match("full-pocket-1", is_muted: true)
-  tab.type("Your word", "pencils")
-  tab.press("enter")
+  start_kick(tab, "pencils")
   tab.reload()
   expect text_of(tab, ".feed i") == "mingle → pencils +560 → prolong"
   stand_still(tab, 31)

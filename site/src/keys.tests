@@ -1,11 +1,10 @@
 // These press keys wherever the focus happens to be, as a player does.
-import json
 import test_tabs { BoundingBox, BrowserTab, css }
 import ./page_steps {
-  captain_post, gap, guarded, latest_play, open_match, press_letters, settle, stand_still, text_of,
+  Told, captain_post, gap, guarded, last_match_in, latest_play, open_match, open_rivals_turn,
+  press_letters, reload_with, settle, stand_still, text_of,
 }
 import ./samples { at }
-import ./saved
 
 with test_tabs
 
@@ -34,7 +33,8 @@ test "after a dialog or a button, the player carries on typing" {
   tab.press("enter")
   settle()
   expect tab.count(css("dialog")) == 0
-  expect latest_play(tab) == ["Johnson cuts out Poe’s kick.", "mingle → pencil +560 → prolong"]
+  expect latest_play(tab)
+    == Told { sentence: "Johnson cuts out Poe’s kick.", route: "mingle → pencil +560 → prolong" }
 }
 
 // Clicks a place in the window, even if what's there is disabled or isn't a control.
@@ -99,12 +99,10 @@ test "whatever is clicked on the player's turn, letters go after the word, and E
 test "whatever is clicked on the rivals' turn, the arrows move the captain, and Enter lets them kick" {
   set_time_limit(3m)
   exit = each(Exit.all)
-  tab = open_match(is_muted: true)
-  stand_still(tab, 1)
-  save = tab.stored(:session, "match")
+  tab = open_rivals_turn()
+  save = last_match_in(tab)
   for place in places_to_click(tab, "header button") {
-    tab.store(:session, "match", save, is_heard: false)
-    tab.reload()
+    reload_with(tab, save)
     click_on(tab, place)
     exit.close_any_dialog(tab)
     post = captain_post(tab)
@@ -161,8 +159,7 @@ test "the keyboard can press the sound button again and again, and then type" {
 
 test "keys don't reach a match that's behind a dialog or a challenge" {
   set_time_limit(120s)
-  tab = open_match(is_muted: true)
-  stand_still(tab, 1)
+  tab = open_rivals_turn()
   before = tab.stored(:session, "match")
   match each("laws", "question", "challenge") {
     "laws" => tab.click("Laws of the game")
@@ -193,12 +190,6 @@ test "an Enter that's held to close the laws doesn't take a kick too" {
   expect tab.count(css("dialog")) == 0 and tab.count(css(".sentence")) == kicks
 }
 
-fn open_rivals_turn() -> BrowserTab {
-  tab = open_match(is_muted: true)
-  stand_still(tab, 1)
-  tab
-}
-
 fn guarded_after(tab: BrowserTab, key: Str, presses: Int) -> Text {
   for _ in 0..presses { tab.press(key) }
   guarded(tab)
@@ -214,7 +205,6 @@ test "the arrow keys stop the captain at each edge of the picture" {
   expect guarded_after(tab, "right", 1) == "nice – objective"
 }
 
-// The rivals' first kick lands on "highland".
 fn drag_to_highland(tab: BrowserTab) {
   tab.point_at(css(".stadium"), 600.0, 200.0)
   tab.pointer_down()
@@ -234,7 +224,7 @@ fn tab_to(tab: BrowserTab, target: Str) {
 fn said_after_enter(tab: BrowserTab) -> Text {
   tab.press("enter")
   settle()
-  latest_play(tab)[0]
+  latest_play(tab).sentence
 }
 
 test "after a click on a gap, the arrows move the captain on, and Enter leaves him where he stands" {
@@ -287,10 +277,9 @@ test "however the captain was last moved, and wherever the focus was, the keys g
   set_time_limit(3m)
   way = each(Way.all)
   tab = open_rivals_turn()
-  save = tab.stored(:session, "match")
+  save = last_match_in(tab)
   for focus in ["Captain’s position", gap("maniac – marauder"), "Sound", css(".feed ol")] {
-    tab.store(:session, "match", save, is_heard: false)
-    tab.reload()
+    reload_with(tab, save)
     tab.focus(focus)
     way.move_captain(tab)
     post = captain_post(tab)
@@ -301,8 +290,7 @@ test "however the captain was last moved, and wherever the focus was, the keys g
     way.move_captain(tab)
     left_at = captain_post(tab)
     tab.press("enter")
-    kept = json.decode<saved.Match>(tab.stored(:session, "match") else "")
-    expect kept.moves == [:give_up, :defend(left_at)]
+    expect last_match_in(tab).moves == [:give_up, :defend(left_at)]
   }
 }
 

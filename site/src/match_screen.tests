@@ -1,6 +1,6 @@
 import test_tabs { css, role, wait }
 import ./dictionary
-import ./page_steps { ball_word, kick, open_match, settle, stand_still, text_of }
+import ./page_steps { ball_word, kick, open_match, settle, stand_still, start_kick, text_of }
 
 with test_tabs
 
@@ -51,15 +51,13 @@ test "a kick to a defender hands him the ball" {
 
 test "the player moves the captain before the rivals kick" {
   tab = open_match()
-  tab.click("Give up the ball")
-  settle()
+  stand_still(tab, 1)
   expect ball_word(tab) == "mingle"
   tab.type("Captain’s position", "5000")
   guarded = "{dictionary.word(4_926)} – {dictionary.word(5_075)}"
   expect tab.is_visible("Woolf guards {guarded}")
     and tab.texts(css(".caption .words"))[2] == guarded
-  tab.click("Let them kick")
-  settle()
+  stand_still(tab, 1)
   expect text_of(tab, ".clock") == "9′"
 }
 
@@ -126,8 +124,7 @@ test "leaving asks first at every kick and break of a match, but not after the f
 
 test "a kick that's abandoned in the air doesn't come down in the next match" {
   tab = open_match()
-  tab.type("Your word", "pencil")
-  tab.press("enter")
+  start_kick(tab, "pencil")
   tab.click("Leave the match")
   tab.click("Abandon")
   tab.click("Full match")

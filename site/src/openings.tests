@@ -1,5 +1,5 @@
 import test_tabs { BrowserTab, css }
-import ./page_steps { advice_on, ball_word, kick, open_match, settle, stand_still, text_of }
+import ./page_steps { advice_on, ball_word, kick, latest_play, open_match, stand_still, text_of }
 import ./vocabulary
 
 with test_tabs
@@ -26,8 +26,7 @@ test "the ruler shuts the words that the wind would carry to each defender" {
 
 test "clicking a gap sends the captain into it" {
   tab = open_match()
-  tab.click("Give up the ball")
-  settle()
+  stand_still(tab, 1)
   tab.click(css(".openings li:first-child button"))
   expect text_of(tab, ".lane.chosen i") == "hearten – ibex"
   expect tab.texts(css(".caption .words"))[2] == "hew – houseboat"
@@ -36,8 +35,7 @@ test "clicking a gap sends the captain into it" {
 test "in a closing gale only the way to goal is listed, and there's no captain to move" {
   tab = open_match("shootout-pocket-3")
   expect text_of(tab, ".lane small") == "70 words to score"
-  tab.click("Give up the ball")
-  settle()
+  stand_still(tab, 1)
   expect text_of(tab, ".lane i") == "Your goal" and tab.count(css("input")) == 0
   expect tab.is_focused("Let them kick")
 }
@@ -51,12 +49,10 @@ test "in a closing gale the ruler marks only the words that score, for either ke
 
 test "the captain goes back into line after each kick" {
   tab = open_match()
-  tab.click("Give up the ball")
-  settle()
+  stand_still(tab, 1)
   tab.type("Captain’s position", "6200")
-  tab.click("Let them kick")
-  settle()
-  expect text_of(tab, ".feed li:first-child .sentence") == "Murray finds a teammate."
+  stand_still(tab, 1)
+  expect latest_play(tab).sentence == "Murray finds a teammate."
 
   // The rivals are attacking A, so all of the defenders are now well before where he was sent.
   expect tab.texts(css(".caption .words"))[2] < "highland"
@@ -160,7 +156,7 @@ test "the rivals' pass comes down in one of the gaps" {
   (first, some(last)) = tab.texts(css(".lane i"))[1].cut_text(" – ") else panic("not a gap")
   expect first <= "inferior" <= last
   stand_still(tab, 1)
-  expect text_of(tab, ".feed li:first-child").contains("mineral → juvenile +340 → inferior")
+  expect latest_play(tab).route == "mineral → juvenile +340 → inferior"
 }
 
 test "no gap is listed when the rivals have no word that goes forward" {

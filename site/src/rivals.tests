@@ -1,5 +1,5 @@
 import test_tabs { BrowserTab, css, wait }
-import ./page_steps { open_match, settle, stand_still, text_of }
+import ./page_steps { latest_play, open_match, settle, stand_still, text_of }
 import ./samples { at, sample_turn }
 
 test "a rival has a legal word wherever the ball is" (rival: Rival, ball: Entry, seed: u32) {
@@ -92,7 +92,7 @@ test "the pitch and the commentary show Unabridged United's word, and the gaps c
   wait(800ms)
   expect text_of(tab, ".match-ball text") == "illusionists"
   settle()
-  expect text_of(tab, ".feed li:first-child .sentence") == "Murray finds a teammate."
+  expect latest_play(tab).sentence == "Murray finds a teammate."
   stand_still(tab, 2)
   expect routes(tab)[1..] == [
     "mingle → illusionists +250 → highland",

@@ -1,6 +1,8 @@
-import test_tabs { BrowserTab, css, open_blank_tab, open_tab, wait }
-import ./game { Game }
-import ./page_steps { ball_word, kick, open_match, settle, stand_still, text_of }
+import test_tabs { BrowserTab, css, open_tab, wait }
+import ./page_steps {
+  ball_word, kick, last_match_in, open_match, reload_with, save_after, settle, stand_still,
+  start_kick, text_of,
+}
 
 with test_tabs
 
@@ -16,14 +18,9 @@ test "a reload keeps the match, and the coach's count" {
   expect Match { ..last_match_in(tab), moves: [] } == Match { code: "full-pocket-1", coached: [0] }
 }
 
-fn last_match_in(tab: BrowserTab) -> Match {
-  json.try_decode<Match>(tab.stored(:session, "match") else "") else panic("no match was saved")
-}
-
 test "reloading while the ball is in the air doesn't take the kick back" {
   tab = open_match()
-  tab.type("Your word", "nimble")
-  tab.press("enter")
+  start_kick(tab, "nimble")
   tab.reload()
   expect ball_word(tab) == "parameter" and tab.is_visible("Let them kick")
 }
@@ -232,22 +229,9 @@ fn Step.take_in(self, tab: BrowserTab) {
   }
 }
 
-// Opens a timed match in which the player has stood still for some kicks. With the sound off, it
-// doesn't need Chromium.
-fn open_after(kicks: Int) -> BrowserTab {
-  var played = Game(fixture.Fixture { format: :full, rival: :concise, seed: 1 })
-  var moves = List<Move>()
-  for _ in 0..kicks {
-    move: Move = if played.is_turn_of(:home) { :give_up } else { :defend(0) }
-    played.make(move)
-    moves.push(move)
-  }
-
-  tab = open_blank_tab()
-  tab.store(:local, "sound", "false")
-  tab.store(:session, "match", json.encode(Match { code: played.fixture.code(), moves }))
-  tab.visit("/")
-  tab.set_frame_rate(5)
+fn open_timed_match(kicks: Int) -> BrowserTab {
+  tab = open_match("full-concise-1", is_muted: true)
+  reload_with(tab, save_after("full-concise-1", kicks))
   tab
 }
 
@@ -255,7 +239,7 @@ test "a reload changes nothing on the screen, whatever the player has just done"
   set_time_limit(5m)
 
   // The player's kick, the rivals' kick, half time and stoppage time.
-  tab = open_after(each(0, 1, 15, 30))
+  tab = open_timed_match(each(0, 1, 15, 30))
 
   // Nothing from one turn may turn up in the next, either.
   for step in [each(Step.all), :let_play_go_on] {
@@ -279,7 +263,7 @@ test "going back to an earlier page of the same match doesn't undo its kicks" {
 
 test "Back shows the tab's match as it now is, whatever a later page did to it" {
   set_time_limit(5m)
-  tab = open_after(each(0, 1))
+  tab = open_timed_match(each(0, 1))
 
   // Measuring moves the test to Chromium. The simulated browser keeps no page for Back.
   _ = tab.bounding_box(css("main"))
@@ -302,8 +286,7 @@ test "Back shows the tab's match as it now is, whatever a later page did to it" 
 
 test "a kick that was in the air on an earlier page isn't played out again" {
   tab = open_match()
-  tab.type("Your word", "pencil")
-  tab.press("enter")
+  start_kick(tab, "pencil")
   tab.visit("/?again")
   tab.type("Your word", "pro")
   tab.back()

@@ -1,7 +1,9 @@
 // These referee a match from what's on the screen, and share none of the rules' code.
 import test_tabs { BrowserTab, css, wait }
 import ./dictionary
-import ./page_steps { ball_word, open_match, settle, stand_still, text_of }
+import ./page_steps {
+  ball_word, end_any_break, latest_play, open_match, settle, stand_still, text_of,
+}
 import ./samples { at }
 import ./vocabulary
 
@@ -72,7 +74,7 @@ test "every kick is judged by the wind and the defenders that were on the screen
   tab = open_match(code)
   var home_goals = 0, away_goals = 0
   for kicks in 0..length {
-    if tab.is_visible("Continue") { tab.click("Continue") }
+    end_any_break(tab)
     if tab.count(css("input[type=range]")) == 1 and kicks % 3 != 0 {
       tab.click(css(".openings li:last-child > *:first-child"))
     }
@@ -96,7 +98,7 @@ test "every kick is judged by the wind and the defenders that were on the screen
     expect read_screen(tab) == shown
     settle()
 
-    route = text_of(tab, ".feed li:first-child i")
+    route = latest_play(tab).route
     target = dictionary.words.count(word => word <= route.split(' ').list()[2]) - 1
     is_showing_off = not shown.is_home and code.contains("unabridged")
     played = if is_showing_off { shown.longest_from(target) } else { dictionary.words[target] }
@@ -106,7 +108,7 @@ test "every kick is judged by the wind and the defenders that were on the screen
       == "{dictionary.words[shown.ball]} → {played} +{shown.wind.with_commas()} → {dictionary.words.get(landing) else "goal"}"
 
     is_caught = shown.guarded.any(((first, last)) => first <= landing <= last)
-    sentence = text_of(tab, ".feed li:first-child .sentence")
+    sentence = latest_play(tab).sentence
     expect is_caught == (sentence.contains(" cuts out ") or sentence.contains(" saves "))
 
     if dictionary.words.get(landing) is none {

@@ -1,5 +1,5 @@
 import test_tabs { BrowserTab, becomes_true, css, wait }
-import ./page_steps { kick, open_match, settle, text_of }
+import ./page_steps { end_any_break, kick, open_match, settle, start_kick, text_of }
 
 with test_tabs
 
@@ -28,8 +28,7 @@ test "the clock turns red with eight seconds left" {
 test "a kick in the last second stands, and the next one gets the full time" {
   tab = open_match("full-concise-1")
   wait(44_500ms)
-  tab.type("Your word", "money")
-  tab.press("enter")
+  start_kick(tab, "money")
   wait(3_300ms)
   expect text_of(tab, ".sentence") == "Poe finds a teammate."
   expect text_of(tab, ".shot-clock") == "45 s"
@@ -61,7 +60,7 @@ test "every turn of a match begins with a full clock, and so does the match afte
   (code, length) = each(("shootout-unabridged-3", 10), ("full-unabridged-1", 32))
   tab = open_match(code, is_muted: true)
   for _ in 0..length {
-    if tab.is_visible("Continue") { tab.click("Continue") }
+    end_any_break(tab)
     if tab.is_visible("Give up the ball") {
       expect text_of(tab, ".shot-clock") == "25 s"
       wait(3s)

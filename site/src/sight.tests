@@ -1,11 +1,8 @@
 // These measure what's on the screen without scrolling, in a real browser.
-import json
 import test_tabs { BrowserTab, css, wait }
-import ./fixture
-import ./game { Game, Move }
-import ./page_steps { open_match, open_on_touch_screen, press_letters, stand_still, text_of }
-import ./samples { to }
-import ./saved
+import ./page_steps {
+  end_any_break, open_match, press_letters, reload_with, save_after, stand_still, text_of,
+}
 
 with test_tabs
 
@@ -24,7 +21,7 @@ test "a short phone shows the wind, the clock and the box, and the pitch too if 
   (width, height) = each((375, 553), (360, 560), (320, 568), (844, 340))
   var needed: List<Str> = [".wind-sign", ".shot-clock", "#word", ".advice"]
   if height > width { needed.push(".stadium") }
-  tab = open_on_touch_screen("full-unabridged-2", width, height)
+  tab = open_match("full-unabridged-2", touch_screen: (width, height))
   expect text_of(tab, ".wind-sign") == "Wind +710 entries"
   expect cut_off(tab, height, needed) == []
 
@@ -52,41 +49,23 @@ const screens = [
   (479, 499), (760, 641), (761, 500), (1_366, 625),
 ]
 
-// A save in which the player has kicked these words, and it's their turn again.
-fn save_after(code: Str, words: Str) -> Text {
-  var played = Game(fixture.from_code(code) else panic("{code} isn't a match"))
-  var moves = List<Move>()
-  for word in words.words() {
-    moves.push(game.kick_to(to(word)))
-    played.kick(to(word))
-    while played.is_turn_of(:away) {
-      post = played.turn.defense.captain.middle()
-      moves.push(:defend(post))
-      played.defend(post)
-    }
-  }
-
-  json.encode(saved.Match { code, moves, pending: saved.Pending { has_played_on: true } })
-}
-
 test "the turn is in sight on any screen, however many lanes it has and wherever the page was" {
   set_time_limit(5m)
 
   // A gale, four lanes whose guide words wrap, and five lanes, which is the most.
-  (code, words, lanes) = each(
-    ("shootout-unabridged-3", "", 1),
-    ("full-unabridged-121", "pitch slain", 4),
-    ("full-pocket-207", "plume slope wagon piano smear vigor hunt dusty bacteria abbot", 5),
+  (code, kicks, words, lanes) = each(
+    ("shootout-unabridged-3", 0, "", 1),
+    ("full-unabridged-121", 2, "pitch slain", 4),
+    ("full-pocket-207", 28, "plume slope wagon piano smear vigor hunt dusty bacteria abbot", 5),
   )
-  tab = open_on_touch_screen(code, 390, 664)
-  save = save_after(code, words)
+  tab = open_match(code, touch_screen: (390, 664))
+  save = save_after(code, kicks, words: words)
   for (width, height) in screens {
     tab.resize(width, height)
     wait(200ms)
     expect (width, height, missing(tab, height)) == (width, height, [])
 
-    tab.store(:session, "match", save, is_heard: false)
-    tab.reload()
+    reload_with(tab, save)
     expect tab.count(css(".lane")) == lanes
     expect (width, height, missing(tab, height)) == (width, height, [])
     expect not tab.overflows_horizontally(css("html"))
@@ -103,9 +82,9 @@ test "the turn is in sight on any screen, however many lanes it has and wherever
 test "every turn of the player's begins in sight, whatever came before it" {
   set_time_limit(5m)
   (width, height) = each((320, 500), (480, 260))
-  tab = open_on_touch_screen("full-unabridged-2", width, height)
+  tab = open_match("full-unabridged-2", touch_screen: (width, height))
   for _ in 0..32 {
-    if tab.is_visible("Continue") { tab.click("Continue") }
+    end_any_break(tab)
     if tab.is_visible("Give up the ball") { expect missing(tab, height) == [] }
     stand_still(tab, 1)
   }
@@ -117,7 +96,7 @@ test "every turn of the player's begins in sight, whatever came before it" {
 test "the turn comes back into sight after a button that the player had to scroll to" {
   set_time_limit(120s)
   (width, height) = each((320, 500), (844, 340))
-  tab = open_on_touch_screen("full-unabridged-2", width, height)
+  tab = open_match("full-unabridged-2", touch_screen: (width, height))
   for buttons in [
     "Sound",
     "Laws of the game, Back to the match",
@@ -130,7 +109,7 @@ test "the turn comes back into sight after a button that the player had to scrol
 }
 
 test "the page stays where the player has scrolled it while the clock runs" {
-  tab = open_on_touch_screen("full-unabridged-2", 375, 553)
+  tab = open_match("full-unabridged-2", touch_screen: (375, 553))
   tab.scroll_by(css("#word"), 0.0, 2_000.0)
 
   // A phone's address bar slides away as its page is scrolled.
@@ -167,7 +146,7 @@ test "the laws open at the heading and the first law, every time" {
 
 test "every dialog opens at its heading, on any screen" {
   set_time_limit(3m)
-  tab = open_on_touch_screen("full-pocket-1", 390, 664)
+  tab = open_match(touch_screen: (390, 664))
   for (width, height) in screens {
     tab.resize(width, height)
     for button in ["Laws of the game", "Leave the match"] {

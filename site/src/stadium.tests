@@ -1,6 +1,6 @@
 import test_tabs { BrowserTab, css, wait }
 import ./page_steps {
-  captain_post, gap, guarded, kick, latest_play, open_match, open_on_touch_screen, settle,
+  Told, captain_post, gap, guarded, kick, latest_play, open_match, open_rivals_turn, settle,
   stand_still, text_of,
 }
 import ./samples { at }
@@ -13,8 +13,7 @@ test "the wind is announced before the player types" {
 
 test "dragging on the pitch moves the captain, until the pointer is let go" {
   tab = open_match()
-  tab.click("Give up the ball")
-  settle()
+  stand_still(tab, 1)
   tab.point_at(css(".stadium"), 200.0, 150.0)
   tab.pointer_down()
   pressed_at = captain_post(tab)
@@ -35,8 +34,7 @@ test "the player can't move the rivals' defenders" {
 
 test "the arrow keys move the captain, and Enter lets the rivals kick" {
   tab = open_match()
-  tab.click("Give up the ball")
-  settle()
+  stand_still(tab, 1)
   start = captain_post(tab)
   for key in ["left", "left", "left", "right"] { tab.press(key) }
   expect captain_post(tab) == start - 100
@@ -51,13 +49,13 @@ test "the captain can get to the rivals' back pass, when no word goes forward" {
   stand_still(tab, 1)
   tab.type("Captain’s position", "{at("media")}")
   stand_still(tab, 1)
-  expect text_of(tab, ".feed li:first-child i") == "jig → jiggle +870 → media"
-  expect text_of(tab, ".feed li:first-child .sentence") == "Woolf cuts out Murray’s kick."
+  expect latest_play(tab).route == "jig → jiggle +870 → media"
+  expect latest_play(tab).sentence == "Woolf cuts out Murray’s kick."
 }
 
 // The rivals' turn on a phone, with Woolf where their kick will land.
 fn open_guarding_highland(width: Int, height: Int) -> BrowserTab {
-  tab = open_on_touch_screen("full-pocket-1", width, height)
+  tab = open_match(touch_screen: (width, height))
   stand_still(tab, 1)
   tab.tap(gap("hearten – ibex"))
   expect guarded(tab) == "hew – houseboat"
@@ -74,7 +72,10 @@ test "a swipe that scrolls the page leaves the captain where he was" {
   tab.finger_up()
   expect tab.bounding_box(css(".stadium")).y < before.y and guarded(tab) == "hew – houseboat"
   stand_still(tab, 1)
-  expect latest_play(tab) == ["Woolf cuts out Murray’s kick.", "mingle → illusion +250 → highland"]
+  expect latest_play(tab) == Told {
+    sentence: "Woolf cuts out Murray’s kick.",
+    route: "mingle → illusion +250 → highland",
+  }
 }
 
 // Whether the captain's stretch is drawn this far across the stadium, once he has got there.
@@ -127,7 +128,7 @@ test "no touch that the browser takes over moves the captain, wherever it begins
   tab.finger_down(start, x, y)
   tab.cancel_touch()
   stand_still(tab, 1)
-  expect latest_play(tab)[0] == "Woolf cuts out Murray’s kick."
+  expect latest_play(tab).sentence == "Woolf cuts out Murray’s kick."
 }
 
 test "the captain doesn't stir for a finger that has only landed, or for a right click" {
@@ -153,8 +154,7 @@ test "moving the captain doesn't scroll the pitch away" {
 }
 
 test "a double click on a dialog's button doesn't reach the pitch behind it" {
-  tab = open_match(is_muted: true)
-  stand_still(tab, 1)
+  tab = open_rivals_turn()
   post = captain_post(tab)
   tab.click("Leave the match")
   expect tab.bounding_box("Play on").overlaps(tab.bounding_box(css(".pitch")))
