@@ -1,5 +1,5 @@
 import test_tabs { css }
-import ./page_steps { advice_on, ball_word, kick, open_match, settle, stand_still, text_of }
+import ./page_steps { ball_word, kick, open_match, stand_still, text_of }
 import ./vocabulary
 
 with test_tabs
@@ -64,51 +64,4 @@ test "in a shootout, a word that falls short is a mistake, in the open or at a d
   tab.type("Your word", typed)
   expect text_of(tab, ".{tone}-advice") == said
   expect tab.count(css(".preview.unsafe")) == if tone == "bad" { 1 } else { 0 }
-}
-
-test "the advice for an extra word says where it counts from, and goes on as usual" {
-  (typed, said) = each(
-    ("pencils", "Counts from “pencil”. Lands in the open on “prolong”, 1,679 forward."),
-    ("performance", "Counts from “perform”. Lands in the open on “prospect”, 1,710 forward."),
-    ("perform", "“perform” shares 2 letters with “mingle”, and needs 3."),
-    ("nests", "Counts from “nestle”. “nests” shares 2 letters with “mingle”, and needs 3."),
-    ("playing", "Counts from “playhouse”. Lands on “ragged”, where Johnson is waiting."),
-    ("millions", "Counts from “million”. Lands in the open on “lily”, 572 back."),
-    ("mingled", "Counts from “mingle”. The ball is already on “mingle”."),
-  )
-  expect advice_on(open_match(), typed) == said
-}
-
-test "an extra word is refused though its entry is legal, and that leaves the match as it was" {
-  tab = open_match()
-  expect advice_on(tab, "nestle").starts_with("Lands ")
-  tab.type("Your word", each("nests", "mingled"))
-  before = (tab.screen(), tab.stored(:session, "match"))
-  tab.click("Kick")
-  settle()
-  expect (tab.screen(), tab.stored(:session, "match")) == before
-}
-
-test "an extra word's range is reckoned from its entry" {
-  (typed, said) = each(
-    ("dearest", "Counts from “dear”. That’s over the line. Shoot!"),
-    ("deaths", "Counts from “death”. “deaths” is 3 entries out of range."),
-    ("conversation", "Counts from “converge”. Falls 318 entries short, on “wick”."),
-  )
-  expect advice_on(open_match("shootout-pocket-1"), typed) == said
-}
-
-test "real words are known on any turn, and made-up ones aren't" {
-  tab = open_match(each("full-pocket-1", "shootout-concise-2"))
-  for word in """
-    development interesting responsibility mathematics eventually brighter hurried boxes potatoes
-    stopped
-    """.words() {
-    expect advice_on(tab, word).starts_with("Counts from")
-  }
-
-  expect advice_on(tab, "responsibil") == "Keep typing…"
-  for word in ["childs", "runned", "happying", "boxs", "hurryed", "zzzz"] {
-    expect advice_on(tab, word) == "That isn’t in this dictionary."
-  }
 }

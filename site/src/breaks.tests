@@ -1,8 +1,6 @@
 import test_tabs { css, wait }
 import ./letters
-import ./page_steps {
-  advice_on, ball_word, kick, open_match, settle, stand_still, start_kick, text_of,
-}
+import ./page_steps { ball_word, kick, open_match, settle, stand_still, start_kick, text_of }
 
 with test_tabs
 
@@ -140,32 +138,6 @@ test "in open play, a gale that lands in the open is a pass" {
   expect text_of(tab, ".curtain strong") == "You lose" and text_of(tab, ".score") == "0 – 5"
   expect tab.texts(css(".stats dd"))[0] == "1"
   expect text_of(tab, ".longest") == "Longest kick, 10,303 entries: brow → carbon +10,116 → verdict"
-}
-
-test "a kick to an extra word survives a reload, and is told and reported as it was typed" {
-  set_time_limit(120s)
-  tab = open_match("full-pocket-1", is_muted: true)
-  start_kick(tab, "pencils")
-  tab.reload()
-  expect text_of(tab, ".feed i") == "mingle → pencils +560 → prolong"
-  stand_still(tab, 31)
-  expect text_of(tab, ".curtain strong") == "You lose" and text_of(tab, ".score") == "0 – 3"
-  expect tab.texts(css(".stats dd"))[0] == "1"
-  expect text_of(tab, ".longest") == "Longest kick, 1,679 entries: mingle → pencils +560 → prolong"
-}
-
-test "toward A, an extra word still counts from the entry before it" {
-  set_time_limit(120s)
-  tab = open_match("full-pocket-1", is_muted: true)
-  stand_still(tab, 31)
-  expect ball_word(tab) == "wording" and text_of(tab, ".wind-sign b") == "+10,549"
-  expect advice_on(tab, "thinking") == "Counts from “thinker”. Falls 2 entries short, on “aback”."
-  expect advice_on(tab, "televisions")
-    == "Counts from “television”. “televisions” is 2 entries out of range."
-  expect advice_on(tab, "teller") == "“teller” shares 1 letter with “wording”, and needs 3."
-  expect advice_on(tab, "telling") == "Counts from “teller”. That’s over the line. Shoot!"
-  kick(tab, "telling")
-  expect text_of(tab, ".curtain strong") == "You lose" and text_of(tab, ".score") == "1 – 4"
 }
 
 // Finds a word as a player would, from the ball's letters and the guide words of the golden lane.

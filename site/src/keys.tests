@@ -1,4 +1,4 @@
-// These press keys wherever the focus happens to be, as a player does.
+// The keyboard, on either turn. These press keys wherever the focus is, as a player does.
 import test_tabs { BoundingBox, BrowserTab, css }
 import ./page_steps {
   Told, captain_post, gap, guarded, last_match_in, latest_play, open_match, open_rivals_turn,
@@ -188,6 +188,17 @@ test "an Enter that's held to close the laws doesn't take a kick too" {
   hold_enter(tab)
   settle()
   expect tab.count(css("dialog")) == 0 and tab.count(css(".sentence")) == kicks
+}
+
+test "the arrow keys move the captain, and Enter lets the rivals kick" {
+  tab = open_match()
+  stand_still(tab, 1)
+  start = captain_post(tab)
+  for key in ["left", "left", "left", "right"] { tab.press(key) }
+  expect captain_post(tab) == start - 100
+  tab.press("enter")
+  settle()
+  expect text_of(tab, ".clock") == "9′"
 }
 
 fn guarded_after(tab: BrowserTab, key: Str, presses: Int) -> Text {

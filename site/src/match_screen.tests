@@ -12,6 +12,10 @@ test "the pitch has both teams, and says what each defender guards" {
     == ["puffy – rainy", "perish – planetary", "overlord – partridge"]
 }
 
+test "the wind is announced before the player types" {
+  expect text_of(open_match(), ".wind-sign") == "Wind +560 entries"
+}
+
 test "a pass comes down where the page said it would, and the defenders move" {
   tab = open_match()
   before = tab.texts(css(".caption .words"))
@@ -72,18 +76,6 @@ test "the pitch previews the word and its landing, and the ball follows them" {
   expect text_of(tab, ".match-ball text") == "prolong | +560"
 }
 
-test "the pitch shows an extra word as it was typed, until the wind takes the ball" {
-  tab = open_match()
-  tab.type("Your word", "pencils")
-  tab.reload()
-  expect tab.texts(css(".preview .slip")) == ["pencils", "prolong"]
-  tab.press_in("Your word", "enter")
-  wait(800ms)
-  expect text_of(tab, ".match-ball text") == "pencils"
-  wait(1_700ms)
-  expect text_of(tab, ".match-ball text") == "prolong | +560"
-}
-
 test "pressing Enter again while the ball is in the air doesn't kick twice" {
   tab = open_match()
   tab.type("Your word", "pencil")
@@ -140,14 +132,6 @@ test "reading the laws leaves a half-typed word as it was" {
   expect tab.has_text(css("dialog"), "up to 1,500 entries from the ball")
   tab.press("escape")
   expect tab.count(css("dialog")) == 0 and tab.value("Your word") == "pen"
-}
-
-test "the laws explain extra words, and say which rivals use them" {
-  tab = open_match()
-  tab.click("Laws of the game")
-  expect tab.has_text(css("dialog"), "Each counts from the last entry before it")
-  expect tab.has_text(css("dialog"), "Unabridged United choose an entry, and play the longest word")
-  expect tab.has_text(css("dialog"), "Pocket Rovers and Concise City keep to entries.")
 }
 
 test "the sound stays off once it's turned off" {

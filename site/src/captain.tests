@@ -1,15 +1,11 @@
+// Moving the captain by mouse or by touch. The arrow keys and Enter are in keys.tests.
 import test_tabs { BrowserTab, css, wait }
 import ./page_steps {
-  Told, captain_post, gap, guarded, kick, latest_play, open_match, open_rivals_turn, settle,
-  stand_still, text_of,
+  Told, captain_post, gap, guarded, kick, latest_play, open_match, open_rivals_turn, stand_still,
 }
 import ./samples { at }
 
 with test_tabs
-
-test "the wind is announced before the player types" {
-  expect text_of(open_match(), ".wind-sign") == "Wind +560 entries"
-}
 
 test "dragging on the pitch moves the captain, until the pointer is let go" {
   tab = open_match()
@@ -30,17 +26,6 @@ test "the player can't move the rivals' defenders" {
   before = tab.texts(css(".caption .words"))
   tab.click(css(".stadium"))
   expect tab.texts(css(".caption .words")) == before and tab.is_focused("Your word")
-}
-
-test "the arrow keys move the captain, and Enter lets the rivals kick" {
-  tab = open_match()
-  stand_still(tab, 1)
-  start = captain_post(tab)
-  for key in ["left", "left", "left", "right"] { tab.press(key) }
-  expect captain_post(tab) == start - 100
-  tab.press("enter")
-  settle()
-  expect text_of(tab, ".clock") == "9′"
 }
 
 test "the captain can get to the rivals' back pass, when no word goes forward" {
