@@ -1,5 +1,6 @@
 import widgets/dialog
 import widgets/tooltips
+import ./captain
 import ./keys
 import ./match_screen { MatchScreen }
 import ./menu { Menu }
@@ -18,8 +19,9 @@ view Page() {
   <main
     class="page"
     on.keydown={if session.is_playing { keys.press(event) }}
-    on.pointerdown={session.begin_touch()}
-    on.pointercancel={session.undo_touch()}
+    // A touch that turns out to be a scroll or a pinch mustn't move the captain, wherever it began.
+    on.pointerdown={captain.begin_touch()}
+    on.pointercancel={captain.undo_touch()}
   >
     if session.is_playing { <MatchScreen/> } else { <Menu/> }
     <dialog.ConfirmDialog/>

@@ -4,7 +4,7 @@ import ./aim
 import ./coach
 import ./dictionary
 import ./field
-import ./keys
+import ./focus
 import ./letters
 import ./session
 import ./sight
@@ -25,7 +25,7 @@ pub view Attack() {
   }
 
   fn kick() {
-    keys.hand_back()
+    focus.hand_back()
     session.kick()
   }
 
@@ -73,7 +73,7 @@ view Coach() {
 
   fn ask() {
     session.ask_coach()
-    keys.hand_back()
+    focus.hand_back()
   }
 
   if session.is_coached and @suggestion is some(target) {

@@ -1,7 +1,8 @@
 // Moving the captain by mouse or by touch. The arrow keys and Enter are in keys.tests.
 import test_tabs { BrowserTab, css, wait }
 import ./page_steps {
-  Told, captain_post, gap, guarded, kick, latest_play, open_match, open_rivals_turn, stand_still,
+  Told, captain_post, gap, guarded, kick, latest_play, open_match, open_rivals_turn, settle,
+  stand_still,
 }
 import ./samples { at }
 
@@ -170,4 +171,27 @@ test "a tap or a sideways drag on the slider moves the captain" {
   tab.finger_move(css("input"), 300.0, 12.0)
   tab.finger_up()
   expect first < tapped < captain_post(tab)
+}
+
+test "a touch that began in the turn before doesn't take the captain back there" {
+  set_time_limit(120s)
+  tab = open_match(touch_screen: (390, 664))
+  stand_still(tab, 1)
+  tab.click("Let them kick")
+  tab.finger_down(css(".stadium"), 280.0, 200.0)
+  settle()
+  post = captain_post(tab)
+  tab.cancel_touch()
+  expect captain_post(tab) == post
+}
+
+test "the picture on a challenge's page doesn't move the captain of the match behind it" {
+  tab = open_rivals_turn()
+  post = captain_post(tab)
+  tab.visit("/?match=full-pocket-2")
+  tab.point_at(css(".stadium"), 200.0, 150.0)
+  tab.pointer_down()
+  tab.pointer_up()
+  tab.visit("/")
+  expect captain_post(tab) == post
 }

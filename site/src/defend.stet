@@ -1,5 +1,5 @@
 // The controls for the rivals' kick, where the player guesses where it will come down.
-import ./camera
+import ./captain
 import ./dictionary
 import ./keys
 import ./session
@@ -17,7 +17,7 @@ pub view Defend() {
     if @is_closing_gale {
       <p>"Nobody can stop this one. You can only hope that {@kicker} hasn’t found the word."</p>
     } else {
-      <CaptainSlider/>
+      <captain.Slider on.keydown.enter={keys.press_enter(event)}/>
     }
     <div class="row">
       <button
@@ -31,33 +31,4 @@ pub view Defend() {
       </button>
     </div>
   </section>
-}
-
-view CaptainSlider() {
-  live lens = camera.following(session.turn, none)
-  live leftmost = @lens.entry_at(0.0)
-  live rightmost = @lens.entry_at(100.0)
-  live captain = squad.name(:home, :captain)
-  live guarded = session.turn.defense.captain.label()
-
-  <p>
-    "They’ve seen your defenders and chosen a word. Guess where it will land, and drag {@captain} there."
-  </p>
-  <label>
-    <span>"{@captain} guards " <i>{@guarded}</i></span>
-    <input
-      id="captain"
-      type="range"
-      aria-label="Captain’s position"
-      aria-valuetext={@guarded}
-      autofocus={session.can_steer()}
-      disabled={not session.can_steer()}
-      min={@leftmost}
-      max={@rightmost}
-      value={session.captain_post}
-      on.input={keys.move_captain(value)}
-      // An Enter that's still held was meant for the button that sent the focus here.
-      on.keydown.enter={if not event.repeat { session.defend() }}
-    />
-  </label>
 }

@@ -5,7 +5,7 @@ import ./attack { Attack }
 import ./breaks { Curtain, FullTime, Interval }
 import ./defend { Defend }
 import ./feed { Feed, Shout }
-import ./keys
+import ./focus
 import ./laws { Laws }
 import ./openings { Openings }
 import ./scoreboard { Scoreboard }
@@ -24,13 +24,13 @@ pub view MatchScreen() {
     run while not @has_dialog
 
     await next_draw()
-    keys.hand_back()
+    focus.hand_back()
   }
 
   // Someone who has come to the button by keyboard may want to press it again.
   fn toggle_sound(event: PointerEvent) {
     sound.toggle()
-    if event.click_count > 0 { keys.hand_back() }
+    if event.click_count > 0 { focus.hand_back() }
   }
 
   <header class="masthead">
@@ -52,7 +52,6 @@ pub view MatchScreen() {
     kicked={session.showing?.target}
     progress={session.progress}
     is_steerable={session.can_steer()}
-    on.point={keys.move_captain(value)}
   >
     view clock() {
       if session.can_move(:home) and session.current.fixture.rival.seconds is some(seconds) {

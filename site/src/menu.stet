@@ -34,7 +34,6 @@ pub view Menu() {
     aim={aim.assess(example, "pencil")}
     kicked={none}
     progress={0.0}
-    on.point={}
   ></Stadium>
   <div class="lobby">
     <Steps/>

@@ -1,5 +1,5 @@
 // The list of open lanes: words to aim between when attacking, and gaps to close when defending.
-import ./keys
+import ./captain
 import ./lanes { Opening }
 import ./session
 import ./turn { Turn }
@@ -45,7 +45,7 @@ view Gap(turn: Turn, opening: Opening) {
         class="plain lane"
         class.chosen={gap.has(session.captain_post)}
         disabled={not session.can_move(:away)}
-        on.click={keys.move_captain(gap.middle())}
+        on.click={captain.move_to(gap.middle())}
       >
         <i>{gap.label()}</i>
         <small>{@words}</small>

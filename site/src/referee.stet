@@ -3,8 +3,8 @@ import random { Rng }
 import ./defense { Role, Stretch }
 import ./dictionary { Entry }
 import ./field { End }
-import ./letters
 import ./fixture { Fixture }
+import ./letters
 import ./schedule { Format }
 import ./turn { Play, Team, Turn }
 import ./weather

@@ -31,9 +31,6 @@ pub var seconds_used: Size = 0
 // The kicks on which the coach was asked, each given by how many came before it.
 var coached: List<Int> = []
 
-// Where the captain stood when a finger last came down during this turn.
-var post_before_touch: Entry? = none
-
 // How far the play that's being shown has got.
 pub var progress = 0.0
 
@@ -134,13 +131,6 @@ pub fn set_typed(text: Str) {
 pub fn use_a_second() { @seconds_used += 1 }
 pub fn send_captain(entry: Entry) { @on_show.send_captain(entry) }
 
-pub fn begin_touch() { @post_before_touch = @captain_post }
-
-// The browser can take a touch over to scroll after a control has already acted on it.
-pub fn undo_touch() {
-  if @post_before_touch is some(post) { send_captain(post) }
-}
-
 pub fn ask_coach() {
   if can_move(:home) and @coach_calls_left > 0 and not @is_coached {
     @coached.push(@current.plays.size)
@@ -196,6 +186,5 @@ fn fly(time: Duration) {
 fn clear_turn() {
   @progress = 0.0
   @seconds_used = 0
-  @post_before_touch = none
   set_typed("")
 }

@@ -1,5 +1,4 @@
 .stadium { position: relative; overflow: clip; border-radius: 12px; box-shadow: 0 2px 10px #0003; user-select: none; }
-.steerable { cursor: ew-resize; touch-action: pan-y; }
 .signs { position: relative; z-index: 1; }
 
 /* There's no room for both the pitch and the word box, so the wind and the clock stay as the pitch scrolls off. */
