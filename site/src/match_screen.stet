@@ -8,6 +8,7 @@ import ./feed { Feed, Shout }
 import ./focus
 import ./laws { Laws }
 import ./openings { Openings }
+import ./playback
 import ./scoreboard { Scoreboard }
 import ./session
 import ./shot_clock { ShotClock }
@@ -50,7 +51,7 @@ pub view MatchScreen() {
     turn={session.turn}
     aim={session.typed_aim}
     kicked={session.showing?.target}
-    progress={session.progress}
+    progress={playback.progress}
     is_steerable={session.can_steer()}
   >
     view clock() {

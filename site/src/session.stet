@@ -4,14 +4,13 @@ import ./aim
 import ./coach
 import ./dictionary { Entry }
 import ./fixture { Fixture }
+import ./playback
 import ./report
 import ./rivals { Rival }
 import ./saved
 import ./schedule { Format }
-import ./sound
 import ./stage { Stage }
 import ./turn { Team }
-import ./weather
 
 // The match that the address offers. It's shown in place of any that the tab has.
 pub live challenge = fixture.from_code(router.query("match") else "")
@@ -31,9 +30,6 @@ pub var seconds_used: Size = 0
 // The kicks on which the coach was asked, each given by how many came before it.
 var coached: List<Int> = []
 
-// How far the play that's being shown has got.
-pub var progress = 0.0
-
 // While a play is being shown, `current` and `turn` stay as they were before it.
 pub live current = @on_show.game
 pub live turn = @on_show.turn()
@@ -42,7 +38,7 @@ pub live is_stopped = @on_show.is_stopped
 pub live captain_post = @on_show.captain_post()
 pub live typed_aim = @on_show.preview(@typed)
 
-pub live landed = if @progress == 1.0 { @showing } else { none }
+pub live landed = if playback.progress == 1.0 { @showing } else { none }
 pub live plays = if @landed is some(play) { @current.plays + [play] } else { @current.plays }
 pub live is_coached = @coached.has(@current.plays.size)
 pub live coach_calls_left = coach.calls_a_match - @coached.size
@@ -112,7 +108,7 @@ task resume {
   @has_match = false
   last = copy saved.last_match
   @on_show = last.replay() else return
-  @progress = 0.0
+  playback.rewind()
   @coached = last.coached
   set_typed(last.pending.typed)
   @seconds_used = last.pending.seconds_used
@@ -138,53 +134,42 @@ pub fn ask_coach() {
 }
 
 pub fn kick() {
-  if @on_show.kick(@typed) { show() } else { @has_tried = true }
+  if @on_show.kick(@typed) { follow_move() } else { @has_tried = true }
 }
 
 pub fn give_up() {
-  if @on_show.give_up() { show() }
+  if @on_show.give_up() { follow_move() }
 }
 
 pub fn defend() {
-  if @on_show.defend() { show() }
+  if @on_show.defend() { follow_move() }
 }
 
-// Plays out the move that has just been made.
+// A result is counted before its last kick is shown, since a reload would skip the showing.
+fn follow_move() {
+  count_any_result()
+  show()
+}
+
+fn count_any_result() {
+  latest = @on_show.latest()
+  if latest.period() == :over {
+    saved.add_result(latest.fixture.rival, report.of(latest.plays).result)
+  }
+}
+
+// Plays out the move that has just been made, and brings on the next turn.
 action show() {
   skip if running
 
   play = @showing else panic("no move has been made")
-  next = @on_show.latest()
-  if next.period() == :over {
-    saved.add_result(next.fixture.rival, report.of(next.plays).result)
-  }
-
-  if play.target is not none {
-    await fly(if weather.is_gale(play.turn.wind) { 4s } else { 2.2s })
-  }
-
-  @progress = 1.0
-  sound.landing(play)
-  await sleep(if play.outcome() is :passed(_) { 400ms } else { 1.6s })
+  await playback.play_out(play, ends_period: @on_show.latest().is_at_break())
   @on_show.move_on()
   clear_turn()
-  if @is_stopped { sound.whistle() }
-}
-
-fn fly(time: Duration) {
-  sound.kick()
-  var last_frame = await Window.next_frame()
-  while @progress < 1.0 {
-    now = await Window.next_frame()
-
-    // A hidden tab gets no frames, so a long gap counts as a short one.
-    @progress = min(@progress + min(now - last_frame, 250.0) / F64(time.ms()), 1.0)
-    last_frame = now
-  }
 }
 
 fn clear_turn() {
-  @progress = 0.0
+  playback.rewind()
   @seconds_used = 0
   set_typed("")
 }
