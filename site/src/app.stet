@@ -1,5 +1,6 @@
 import widgets/dialog
 import widgets/tooltips
+import ./autosave
 import ./captain
 import ./keys
 import ./match_screen { MatchScreen }
@@ -14,6 +15,10 @@ claim before session.start(_) {
 claim before session.leave() {
   dialog.confirm returned true or session.is_under_way returned false
 }
+
+// Nothing gets around those, except to bring back the match that the tab has saved.
+claim never uses session.open except [session.start, autosave.pick_up]
+claim never uses session.close except [session.leave, autosave.pick_up]
 
 view Page() {
   <main

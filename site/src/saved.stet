@@ -50,6 +50,7 @@ live records = storage.slot("records", Map<Text, Record>())
 pub live last_match = @kept_match.value
 
 pub fn keep(take latest: Match) { @kept_match.set(latest) }
+pub fn forget_match() { keep(Match {}) }
 
 pub fn record_against(rival: Rival) -> Record? { @records.value.get(rival.name) }
 

@@ -15,11 +15,11 @@ import ./turn { Team }
 // The match that the address offers. It's shown in place of any that the tab has.
 pub live challenge = fixture.from_code(router.query("match") else "")
 
-var has_match = false
+pub var has_match = false
 pub live is_playing = @has_match and @challenge is none
 
 // This stands idle until a match is started.
-var on_show = Stage(Fixture { format: :full, rival: :pocket, seed: 1 })
+pub var on_show = Stage(Fixture { format: :full, rival: :pocket, seed: 1 })
 
 pub var typed = ""
 pub var has_tried = false  // Whether Kick has been pressed on what's typed.
@@ -28,7 +28,7 @@ pub var has_tried = false  // Whether Kick has been pressed on what's typed.
 pub var seconds_used: Size = 0
 
 // The kicks on which the coach was asked, each given by how many came before it.
-var coached: List<Int> = []
+pub var coached: List<Int> = []
 
 // While a play is being shown, `current` and `turn` stay as they were before it.
 pub live current = @on_show.game
@@ -65,54 +65,32 @@ pub fn drop_challenge() {
 
 pub fn start(fixture: Fixture) {
   drop_challenge()
-  show.stop()
-  @on_show = Stage(fixture)
-  clear_turn()
-  @has_match = true
-  @coached = []
+  open(Stage(fixture))
 }
 
 pub fn leave() {
+  close()
+  saved.forget_match()
+}
+
+// Puts a match on show. One that's picked up from a save may be partway through a turn.
+pub fn open(take stage: Stage, coached: [Int] = [], typed: Str = "", seconds_used: Size = 0) {
   show.stop()
-  @has_match = false
-  saved.keep(saved.Match {})
-}
-
-// A move that's still being shown is saved too, so that a reload can't take it back.
-live snapshot = saved.Match {
-  code: @current.fixture.code(),
-  moves: @on_show.moves,
-  coached: @coached,
-  pending: if @showing is none { @pending } else { saved.Pending {} },
-}
-
-live pending = saved.Pending {
-  has_played_on: @current.is_at_break() and not @is_stopped,
-  post: @on_show.post,
-  typed: @typed,
-  seconds_used: @seconds_used,
-}
-
-task save {
-  run while @has_match
-  restart on @snapshot
-
-  saved.keep(@snapshot)
-}
-
-// Picks the tab's match up after a reload or another page's save.
-task resume {
-  restart on saved.outside_saves
-
-  show.stop()
-  @has_match = false
-  last = copy saved.last_match
-  @on_show = last.replay() else return
-  playback.rewind()
-  @coached = last.coached
-  set_typed(last.pending.typed)
-  @seconds_used = last.pending.seconds_used
+  @on_show = stage
+  @coached = coached
   @has_match = true
+  begin_turn(typed: typed, seconds_used: seconds_used)
+}
+
+pub fn close() {
+  show.stop()
+  @has_match = false
+}
+
+fn begin_turn(typed: Str = "", seconds_used: Size = 0) {
+  playback.rewind()
+  set_typed(typed)
+  @seconds_used = seconds_used
 }
 
 pub fn can_move(team: Team) -> Bool { @on_show.can_move(team) }
@@ -165,11 +143,5 @@ action show() {
   play = @showing else panic("no move has been made")
   await playback.play_out(play, ends_period: @on_show.latest().is_at_break())
   @on_show.move_on()
-  clear_turn()
-}
-
-fn clear_turn() {
-  playback.rewind()
-  @seconds_used = 0
-  set_typed("")
+  begin_turn()
 }
