@@ -4,7 +4,7 @@ import ./dictionary { Entry, word }
 import ./field { Foul }
 import ./letters
 import ./squad
-import ./turn { Outcome, Turn }
+import ./turn { Turn, Verdict }
 import ./vocabulary { Word }
 
 pub type Tone = plain | good | goal | bad
@@ -29,7 +29,7 @@ pub fn on_aim(turn: Turn, aim: Aim, has_tried: Bool) -> Advice {
     :unfinished(_) | :unknown(_) => Advice { text: "That isn’t in this dictionary.", tone: :bad }
     :foul(target, foul) =>
       Advice { text: on_foul(turn.ball, target, foul), tone: :bad }.about(target)
-    :legal(target, outcome) => on_outcome(turn, outcome).about(target)
+    :legal(target, outcome) => on_verdict(turn, turn.verdict_on(outcome)).about(target)
   }
 }
 
@@ -52,16 +52,16 @@ fn on_foul(ball: Entry, target: Word, foul: Foul) -> Text {
   }
 }
 
-fn on_outcome(turn: Turn, outcome: Outcome) -> Advice {
-  match outcome {
-    :passed(entry) | :caught(entry, _) if turn.is_closing_gale => {
+fn on_verdict(turn: Turn, verdict: Verdict) -> Advice {
+  match verdict {
+    :short(entry) => {
       lacking = turn.goal.depth_of(entry) + 1
       Advice {
         text: "Falls {lacking.with_noun("entry", "entries")} short, on “{word(entry)}”.",
         tone: :bad,
       }
     }
-    :passed(entry) => {
+    :open(entry) => {
       gain = (entry - turn.ball) * turn.goal.step
       way = if gain > 0 { "forward" } else { "back" }
       Advice {
@@ -69,7 +69,7 @@ fn on_outcome(turn: Turn, outcome: Outcome) -> Advice {
         tone: :good,
       }
     }
-    :caught(entry, role) => Advice {
+    :guarded(entry, role) => Advice {
       text: "Lands on “{word(entry)}”, where {squad.name(turn.team.other(), role)} is waiting.",
       tone: :bad,
     }

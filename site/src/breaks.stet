@@ -17,7 +17,7 @@ pub view Curtain() {
     <strong>
       match @period {
         :first_half | :second_half => "Half time"
-        :gale => "Stoppage time"
+        :closing_gales => "Stoppage time"
         :over => "{@result.headline}"
       }
     </strong>
@@ -41,7 +41,7 @@ view Confetti() {
 
 pub view Interval() {
   <section class="controls">
-    if session.current.period() == :gale {
+    if session.current.period() == :closing_gales {
       <h2>"Here comes the storm"</h2>
       <p>
         "Each keeper gets one kick in a gale that runs the length of the dictionary. Yours is the last kick of the match."

@@ -8,7 +8,7 @@ import ./tiles { Tiles }
 
 pub view Defend() {
   live kicker = squad.name(:away, session.turn.kicker)
-  live is_closing_gale = session.current.period() == :gale
+  live is_closing_gale = session.turn.is_closing_gale
   live is_ready = session.can_move(:away)
 
   <section class="controls" aria-label="Their kick">

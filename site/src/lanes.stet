@@ -6,17 +6,21 @@ import ./guide_words
 import ./turn { Turn }
 import ./vocabulary { Word }
 
-// A closing gale that doesn't score is `short`, wherever it comes down.
+// A kick's verdict without its landing, so that neighboring entries can have the same one.
 pub type Prospect = open | guarded(Role) | short | goal
 
 pub data Lane { stretch: Stretch, prospect: Prospect }
 
-pub fn prospect_of(turn: Turn, target: Entry) -> Prospect {
-  match turn.outcome_of(target) {
-    :passed(_) | :caught(_, _) if turn.is_closing_gale => :short
-    :caught(_, role) => :guarded(role)
+// This is only asked about entries ahead of the ball. The wind blows the way that the ball is
+// kicked, so none of those is an own goal, and a ball that has a target hasn't been given up.
+fn prospect_of(turn: Turn, target: Entry) -> Prospect {
+  claim if is_ahead(turn, target) { turn.outcome_of(target) is not :own_goal | :given_up }
+
+  match turn.verdict_on(turn.outcome_of(target)) {
+    :open(_) | :given_up => :open
+    :guarded(_, role) => :guarded(role)
+    :short(_) => :short
     :goal | :own_goal => :goal
-    :passed(_) | :given_up => :open
   }
 }
 

@@ -42,7 +42,7 @@ pub fn next_turn(fixture: Fixture, kicks: Size, last: Play, edit rng: Rng) -> Tu
   Turn { ..turn, defense: turn.defense.moved_from(last.turn.defense) }
 }
 
-// The second half, and each of the gale's kicks, starts afresh whatever came before it.
+// The second half, and each closing gale, starts afresh whatever came before it.
 pub spec fn is_restart(format: Format, kicks: Int) -> Bool {
   kicks == format.open_kicks / 2 or kicks >= format.open_kicks
 }
@@ -66,11 +66,11 @@ pub spec fn is_kickoff(turn: Turn, team: Team) -> Bool {
 // What the schedule says of the turn that follows `kicks` others.
 pub spec fn is_on_schedule(format: Format, kicks: Size, turn: Turn) -> Bool {
   turn.goal == format.goal_for(turn.team, kicks)
-    and turn.is_closing_gale == (format.period(kicks) == :gale)
+    and turn.is_closing_gale == (format.period(kicks) == :closing_gales)
     and match format.period(kicks) {
       :first_half => kicks != 0 or is_kickoff(turn, :home)
       :second_half => kicks != 15 or is_kickoff(turn, :away)
-      :gale => turn.team == format.gale_kicker(kicks) and weather.is_gale(turn.wind)
+      :closing_gales => turn.team == format.gale_kicker(kicks) and weather.is_gale(turn.wind)
       :over => true
     }
 }
@@ -112,11 +112,11 @@ fn suits_gale(goal: End, ball: Entry) -> Bool {
 fn gale_spot(goal: End, depth: Entry) -> Entry { good_word_near(goal.opposite().entry_at(depth)) }
 
 fn set_piece(format: Format, kicks: Size, edit rng: Rng) -> Possession? {
-  claim if format.period(kicks) == :gale {
+  claim if format.period(kicks) == :closing_gales {
     result is some(gale) and suits_gale(format.goal_for(gale.team, kicks), gale.ball)
   }
 
-  if format.period(kicks) == :gale {
+  if format.period(kicks) == :closing_gales {
     team = format.gale_kicker(kicks)
     depth = rng.between(gale_depths.first, gale_depths.last)
     return Possession { team, ball: gale_spot(format.goal_for(team, kicks), depth) }
@@ -182,7 +182,7 @@ fn announce(fixture: Fixture, kicks: Size, possession: Possession, edit rng: Rng
   kicker = if goal.opposite().has_in_area(ball) { Role.keeper } else { possession.kicker }
 
   // A gale only ever blows for a keeper. In open play he gets one half of the time.
-  is_closing_gale = fixture.format.period(kicks) == :gale
+  is_closing_gale = fixture.format.period(kicks) == :closing_gales
   is_stormy = kicker == :keeper and (is_closing_gale or rng.chance(0.5))
   gale = if is_stormy { weather.gale(goal, ball, edit rng) } else { none }
   wind = gale else weather.breeze(edit rng)

@@ -8,7 +8,9 @@ pub table Format | title: Str      | open_kicks: Int | gale_kicks: Int | first_i
   shootout       | "Gale shootout" | 0               | 10              | :home
 }
 
-pub type Period = first_half | second_half | gale | over
+// `closing_gales` is stoppage time, or the whole of a shootout. Each of its turns says so, in
+// `Turn.is_closing_gale`.
+pub type Period = first_half | second_half | closing_gales | over
 
 const minutes_a_kick = 3
 
@@ -22,7 +24,7 @@ pub fn Format.period(self, kicks: Size) -> Period {
 
   if kicks < @open_kicks / 2 { return :first_half }
   if kicks < @open_kicks { return :second_half }
-  if kicks < @length() { :gale } else { :over }
+  if kicks < @length() { :closing_gales } else { :over }
 }
 
 // The teams change ends at half time.

@@ -92,7 +92,7 @@ pub fn Stage.can_move(self, team: Team) -> Bool {
 }
 
 // No defender can stop one of the closing gales.
-pub fn Stage.can_steer(self) -> Bool { @can_move(:away) and @game.period() != :gale }
+pub fn Stage.can_steer(self) -> Bool { @can_move(:away) and not @game.turn.is_closing_gale }
 
 pub fn Stage.send_captain(edit self, post: Entry) {
   claim if old @can_steer() {

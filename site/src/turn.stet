@@ -72,9 +72,27 @@ pub fn Turn.outcome_of(self, target: Entry) -> Outcome {
   }
 }
 
-// Whether the kicker's team is any better off. In a closing gale only a goal is worth anything.
+// What an outcome is worth to the kicker's team.
+pub type Verdict = open(Entry) | guarded(Entry, Role) | short(Entry) | goal | own_goal | given_up
+
+// In a closing gale only a goal is worth anything, so a ball that comes down on the field is
+// `short`, whoever is there.
+pub fn Turn.verdict_on(self, outcome: Outcome) -> Verdict {
+  match outcome {
+    :passed(entry) | :caught(entry, _) if @is_closing_gale => :short(entry)
+    :passed(entry) => :open(entry)
+    :caught(entry, role) => :guarded(entry, role)
+    :goal => :goal
+    :own_goal => :own_goal
+    :given_up => :given_up
+  }
+}
+
+// Whether the kicker's team is any better off.
 pub fn Turn.is_good(self, outcome: Outcome) -> Bool {
-  outcome == :goal or (outcome is :passed(_) and not @is_closing_gale)
+  claim result == (outcome == :goal or (outcome is :passed(_) and not @is_closing_gale))
+
+  @verdict_on(outcome) is :open(_) | :goal
 }
 
 // A turn that has been taken. It has no target if the ball was given up.

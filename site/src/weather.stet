@@ -5,6 +5,8 @@ import ./field { End, Wind }
 
 const strongest_breeze = 900
 
+// This is only how hard it blows, and can be true in open play. For the kicks in which only a goal
+// counts, ask `Turn.is_closing_gale`.
 pub fn is_gale(wind: Wind) -> Bool { wind > strongest_breeze }
 
 pub fn breeze(edit rng: Rng) -> Wind {
