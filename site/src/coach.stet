@@ -6,7 +6,7 @@ import ./vocabulary { Word }
 
 pub const calls_a_match = 3
 
-// Picks an entry from the best opening that has one, or else an extra word from the best of all.
+// Picks an entry from the best lane that has one, or else an extra word from the best of all.
 pub fn suggest(turn: Turn) -> Word? {
   claim match result {
     some(target) => lanes.gets_through(turn, target)
@@ -17,17 +17,17 @@ pub fn suggest(turn: Turn) -> Word? {
     every entry: Entry { not lanes.gets_through(turn, :entry(entry)) }
   }
 
-  openings = lanes.openings(turn)
-  for at, opening in openings {
-    invariant every done in openings[..at] {
+  listed = lanes.open_lanes(turn)
+  for at, lane in listed {
+    invariant every done in listed[..at] {
       every entry: Entry {
         not (done.stretch.has(entry) and lanes.can_kick(turn, :entry(entry)))
       }
     }
 
-    entries = lanes.kicks_in(turn, opening.stretch).filter(target => target is :entry(_))
+    entries = lanes.kicks_in(turn, lane.stretch).filter(target => target is :entry(_))
     prove every entry: Entry {
-      if opening.stretch.has(entry) and lanes.can_kick(turn, :entry(entry)) {
+      if lane.stretch.has(entry) and lanes.can_kick(turn, :entry(entry)) {
         entries.has(:entry(entry))
       }
     }
@@ -35,7 +35,7 @@ pub fn suggest(turn: Turn) -> Word? {
     if most_familiar(entries) is some(target) { return target }
   }
 
-  best = try openings.first()
+  best = try listed.first()
   most_familiar(lanes.kicks_in(turn, best.stretch))
 }
 

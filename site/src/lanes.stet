@@ -1,4 +1,5 @@
-// Sorts the words ahead of the ball into lanes, by what would come of kicking to them.
+// Cuts the field ahead of the ball into segments, by what would come of kicking there. Those that
+// have a kick that gets through are the lanes.
 import ./defense { Role, Stretch }
 import ./dictionary { Entry }
 import ./field
@@ -9,7 +10,8 @@ import ./vocabulary { Word }
 // A kick's verdict without its landing, so that neighboring entries can have the same one.
 pub type Prospect = open | guarded(Role) | short | goal
 
-pub data Lane { stretch: Stretch, prospect: Prospect }
+// A run of entries that all have the same prospect.
+pub data Segment { stretch: Stretch, prospect: Prospect }
 
 // This is only asked about entries ahead of the ball. The wind blows the way that the ball is
 // kicked, so none of those is an own goal, and a ball that has a target hasn't been given up.
@@ -29,33 +31,34 @@ spec fn is_ahead(turn: Turn, target: Entry) -> Bool {
 }
 
 // Covers the forward half of the range, in alphabetical order.
-pub fn ahead(turn: Turn) -> List<Lane> {
+pub fn segments_ahead(turn: Turn) -> List<Segment> {
   claim every target: Entry {
-    is_ahead(turn, target) == any lane in result { lane.stretch.has(target) }
+    is_ahead(turn, target) == any segment in result { segment.stretch.has(target) }
   }
 
   claim every later in 0..result.size {
     every earlier in 0..later { result[earlier].stretch.last < result[later].stretch.first }
   }
 
-  claim every lane in result {
-    every target in lane.stretch.first..=lane.stretch.last {
-      prospect_of(turn, target) == lane.prospect
+  claim every segment in result {
+    every target in segment.stretch.first..=segment.stretch.last {
+      prospect_of(turn, target) == segment.prospect
     }
   }
 
-  // In a closing gale no lane is open, and the words that score are just those in a lane to goal.
-  claim every lane in result {
+  // In a closing gale no segment is open, and the entries that score are just those in a segment to
+  // goal.
+  claim every segment in result {
     if turn.is_closing_gale {
-      lane.prospect is not :open | :guarded(_)
-        and every target in lane.stretch.first..=lane.stretch.last {
-          (lane.prospect == :goal) == (turn.outcome_of(target) == :goal)
+      segment.prospect is not :open | :guarded(_)
+        and every target in segment.stretch.first..=segment.stretch.last {
+          (segment.prospect == :goal) == (turn.outcome_of(target) == :goal)
         }
     }
   }
 
   reach = field_ahead(turn) else return []
-  var lanes = List<Lane>(), first = reach.first
+  var segments = List<Segment>(), first = reach.first
   for target in reach.first..=reach.last {
     invariant first <= target
       and (target > reach.last
@@ -63,12 +66,12 @@ pub fn ahead(turn: Turn) -> List<Lane> {
 
     prospect = prospect_of(turn, target)
     if target == reach.last or prospect_of(turn, target + 1) != prospect {
-      lanes.push(Lane { stretch: Stretch { first, last: target }, prospect })
+      segments.push(Segment { stretch: Stretch { first, last: target }, prospect })
       first = min(target + 1, reach.last)
     }
   }
 
-  lanes
+  segments
 }
 
 fn field_ahead(turn: Turn) -> Stretch? {
@@ -77,13 +80,14 @@ fn field_ahead(turn: Turn) -> Stretch? {
   Stretch.between(turn.goal.entry_at(depth - 1), turn.goal.entry_at(max(0, depth - field.range)))
 }
 
-// A lane that's worth aiming for. `stretch` is the whole of it, and has `words` kicks.
-pub data Opening { stretch: Stretch, is_goal: Bool, words: Size }
+// A segment that's worth aiming for. `stretch` is the whole of it, and has `words` kicks. The page
+// shows one of the rivals' as a gap, which is its `landings`.
+pub data Lane { stretch: Stretch, is_goal: Bool, words: Size }
 
-pub fn Opening.label(self, ball: Entry) -> Text { guide_words.label(ball, @stretch) }
+pub fn Lane.label(self, ball: Entry) -> Text { guide_words.label(ball, @stretch) }
 
-// Where the opening's kicks come down. It's none for those that cross the line.
-pub fn Opening.landings(self, turn: Turn) -> Stretch? {
+// Where the lane's kicks come down. It's none for those that cross the line.
+pub fn Lane.landings(self, turn: Turn) -> Stretch? {
   shift = turn.goal.step * turn.wind
   Stretch { first: try Entry.of(@stretch.first + shift), last: try Entry.of(@stretch.last + shift) }
 }
@@ -105,29 +109,28 @@ pub spec fn gets_through(turn: Turn, target: Word) -> Bool {
     }
 }
 
-// All of its words are ahead, and either they all score, or they all land in the open and in its
+// All of its entries are ahead, and either they all score, or they all land in the open and in its
 // gap.
-spec fn keeps_its_promise(turn: Turn, opening: Opening) -> Bool {
-  every target in opening.stretch.first..=opening.stretch.last {
+spec fn keeps_its_promise(turn: Turn, lane: Lane) -> Bool {
+  every target in lane.stretch.first..=lane.stretch.last {
     is_ahead(turn, target) and match turn.outcome_of(target) {
-      :goal => opening.is_goal and opening.landings(turn) is none
-      :passed(entry) =>
-        not opening.is_goal and opening.landings(turn) is some(gap) and gap.has(entry)
+      :goal => lane.is_goal and lane.landings(turn) is none
+      :passed(entry) => not lane.is_goal and lane.landings(turn) is some(gap) and gap.has(entry)
       else => false
     }
   }
 }
 
 // Lists the best first, which is the one that gets nearest to the goal.
-pub fn openings(turn: Turn) -> List<Opening> {
+pub fn open_lanes(turn: Turn) -> List<Lane> {
   // No kick that gets through is left out.
   claim every target: Word {
     if gets_through(turn, target) {
-      any opening in result { opening.stretch.has(target.place()) }
+      any lane in result { lane.stretch.has(target.place()) }
     }
   }
 
-  // Each opening is wholly nearer to the goal than those after it, so no kick is in two.
+  // Each lane is wholly nearer to the goal than those after it, so no kick is in two.
   claim every later in 0..result.size {
     every earlier in 0..later {
       (better, worse) = (result[earlier].stretch, result[later].stretch)
@@ -136,47 +139,47 @@ pub fn openings(turn: Turn) -> List<Opening> {
   }
 
   // Its count is exact, and it has a word to kick.
-  claim every opening in result {
-    opening.words > 0 and opening.words == kicks_in(turn, opening.stretch).size
+  claim every lane in result {
+    lane.words > 0 and lane.words == kicks_in(turn, lane.stretch).size
   }
 
-  // Nothing is counted but kicks that get through, and each does what the opening says.
-  claim every opening in result {
-    every target in kicks_in(turn, opening.stretch) { gets_through(turn, target) }
+  // Nothing is counted but kicks that get through, and each does what the lane says.
+  claim every lane in result {
+    every target in kicks_in(turn, lane.stretch) { gets_through(turn, target) }
   }
 
-  claim every opening in result { keeps_its_promise(turn, opening) }
+  claim every lane in result { keeps_its_promise(turn, lane) }
 
   // A closing gale lists only the way to goal.
-  claim every opening in result { opening.is_goal or not turn.is_closing_gale }
+  claim every lane in result { lane.is_goal or not turn.is_closing_gale }
 
-  lanes = ahead(turn)
-  var found = List<Opening>()
-  for at, lane in lanes {
-    invariant every done in lanes[..at] {
+  segments = segments_ahead(turn)
+  var found = List<Lane>()
+  for at, segment in segments {
+    invariant every done in segments[..at] {
       if done.prospect is :open | :goal and kicks_in(turn, done.stretch).size > 0 {
-        any opening in found { opening.stretch == done.stretch }
+        any lane in found { lane.stretch == done.stretch }
       }
     }
 
-    invariant every opening in found { keeps_its_promise(turn, opening) }
-    invariant every opening in found {
-      every i in at..lanes.size { opening.stretch.last < lanes[i].stretch.first }
+    invariant every lane in found { keeps_its_promise(turn, lane) }
+    invariant every lane in found {
+      every i in at..segments.size { lane.stretch.last < segments[i].stretch.first }
     }
 
     invariant every later in 0..found.size {
       every earlier in 0..later { found[earlier].stretch.last < found[later].stretch.first }
     }
 
-    if lane.prospect is :guarded(_) | :short { continue }
-    words = kicks_in(turn, lane.stretch).size
+    if segment.prospect is :guarded(_) | :short { continue }
+    words = kicks_in(turn, segment.stretch).size
     if words == 0 { continue }
-    opening = Opening { stretch: lane.stretch, is_goal: lane.prospect == :goal, words }
-    prove is_ahead(turn, lane.stretch.first) and is_ahead(turn, lane.stretch.last)
-    prove prospect_of(turn, lane.stretch.first) == lane.prospect
-    prove prospect_of(turn, lane.stretch.last) == lane.prospect
-    prove keeps_its_promise(turn, opening)
-    found.push(opening)
+    lane = Lane { stretch: segment.stretch, is_goal: segment.prospect == :goal, words }
+    prove is_ahead(turn, segment.stretch.first) and is_ahead(turn, segment.stretch.last)
+    prove prospect_of(turn, segment.stretch.first) == segment.prospect
+    prove prospect_of(turn, segment.stretch.last) == segment.prospect
+    prove keeps_its_promise(turn, lane)
+    found.push(lane)
   }
 
   if turn.goal == :z { found.reversed() } else { found }

@@ -1,28 +1,28 @@
 import ./samples { at, extra_kicks, sample_turn, to }
 import ./turn { Team }
 
-test "the lanes are the defenders' stretches, moved back by the wind" {
-  lanes = ahead(sample_turn())
-  expect lanes.map(lane => lane.prospect)
+test "the segments are the defenders' stretches, moved back by the wind" {
+  segments = segments_ahead(sample_turn())
+  expect segments.map(segment => segment.prospect)
     == [:open, :guarded(:front), :open, :guarded(:captain), :open, :guarded(:back), :open]
-  expect lanes[0].stretch.first == at("melon") + 1 and lanes[6].stretch.last == at("melon") + 1_500
-  expect lanes[1].stretch == Stretch { first: at("nest") - 300, last: at("oak") - 300 }
+  expect segments[0].stretch.first == at("melon") + 1
+    and segments[6].stretch.last == at("melon") + 1_500
+  expect segments[1].stretch == Stretch { first: at("nest") - 300, last: at("oak") - 300 }
 }
 
-test "there are no lanes from the goal line" {
-  expect ahead(Turn { ..sample_turn(), ball: at("zygote") }).is_empty()
-  expect ahead(Turn { ..sample_turn(), ball: at("aardvark"), goal: :a }).is_empty()
+test "there are no segments from the goal line" {
+  expect segments_ahead(Turn { ..sample_turn(), ball: at("zygote") }).is_empty()
+  expect segments_ahead(Turn { ..sample_turn(), ball: at("aardvark"), goal: :a }).is_empty()
 }
 
 test "the way to goal is listed first, at either end" {
   (goal, ball) = each((field.End.z, at("thunder")), (field.End.a, at("blanket")))
-  expect openings(Turn { ..sample_turn(), goal, ball }).map(opening => opening.is_goal)
-    == [true, false]
+  expect open_lanes(Turn { ..sample_turn(), goal, ball }).map(lane => lane.is_goal) == [true, false]
 }
 
 test "a guide word doesn't give the answer away" {
-  for opening in openings(sample_turn()) {
-    for guide in opening.label(at("melon")).split_text(" – ") {
+  for lane in open_lanes(sample_turn()) {
+    for guide in lane.label(at("melon")).split_text(" – ") {
       expect guide.ends_with("…") or field.find_foul(at("melon"), to(guide)) is not none
     }
   }
@@ -36,8 +36,8 @@ test "no guide word spells out a word that can be played, forward or back" (
   kicks = field.End.all
     .flat_map(end => every_kick(Turn { ..sample_turn(), goal: end, ball }))
     .map(target => Text(target.text()))
-  for opening in openings(Turn { ..sample_turn(), goal, ball, wind }) {
-    for guide in opening.label(ball).split_text(" – ") {
+  for lane in open_lanes(Turn { ..sample_turn(), goal, ball, wind }) {
+    for guide in lane.label(ball).split_text(" – ") {
       // The ball's own word is on the screen already.
       if guide == dictionary.word(ball) { continue }
       expect kicks.filter(kick => guide.starts_with(kick)) == []
@@ -52,15 +52,15 @@ test "the guide words take in every word that's counted" (
 ) {
   turn = Turn { ..sample_turn(), goal, ball, wind }
   kicks = every_kick(turn)
-  for opening in openings(turn) {
-    label = opening.label(ball)
-    for target in kicks.filter(target => opening.stretch.has(target.place())) {
+  for lane in open_lanes(turn) {
+    label = lane.label(ball)
+    for target in kicks.filter(target => lane.stretch.has(target.place())) {
       expect takes_in(label, target.text())
     }
   }
 }
 
-test "an opening has as many words as it says, and each does what it promises" (
+test "a lane has as many words as it says, and each does what it promises" (
   team: Team,
   goal: field.End,
   ball: Entry,
@@ -68,11 +68,11 @@ test "an opening has as many words as it says, and each does what it promises" (
 ) {
   turn = Turn { ..sample_turn(), team, goal, ball, wind }
   places = every_kick(turn).map(target => target.place())
-  for opening in openings(turn) {
-    kicks = places.filter(target => opening.stretch.has(target))
-    expect kicks.size == opening.words and opening.words > 0
+  for lane in open_lanes(turn) {
+    kicks = places.filter(target => lane.stretch.has(target))
+    expect kicks.size == lane.words and lane.words > 0
     for target in kicks {
-      expect if opening.is_goal {
+      expect if lane.is_goal {
         turn.outcome_of(target) == :goal
       } else {
         turn.outcome_of(target) is :passed(_)

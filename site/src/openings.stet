@@ -1,45 +1,46 @@
-// The list of open lanes: words to aim between when attacking, and gaps to close when defending.
+// Lists the player's lanes, to aim for when attacking, or the rivals' gaps, to close when
+// defending.
 import ./captain
-import ./lanes { Opening }
+import ./lanes { Lane }
 import ./session
 import ./turn { Turn }
 
 pub view Openings() {
   live turn = session.current.turn
-  live openings = lanes.openings(@turn)
+  live listed = lanes.open_lanes(@turn)
 
   <section class="controls openings">
     <h2>
       if @turn.team == :home { "Open lanes · kick between" } else { "Gaps they can reach" }
     </h2>
-    if @openings.is_empty() { <p class="muted">"There’s no open word ahead."</p> }
+    if @listed.is_empty() { <p class="muted">"There’s no open word ahead."</p> }
     <ul class.own={@turn.team == :home}>
-      for opening in @openings key opening.stretch.first {
+      for lane in @listed key lane.stretch.first {
         if @turn.team == :home {
-          <OwnLane opening={opening}/>
+          <OwnLane lane={lane}/>
         } else {
-          <Gap turn={@turn} opening={opening}/>
+          <Gap turn={@turn} lane={lane}/>
         }
       }
     </ul>
   </section>
 }
 
-view OwnLane(opening: Opening) {
-  live is_aimed_at = session.typed_aim.place() is some(place) and opening.stretch.has(place)
+view OwnLane(lane: Lane) {
+  live is_aimed_at = session.typed_aim.place() is some(place) and lane.stretch.has(place)
 
-  <li class="lane" class.scoring={opening.is_goal} class.chosen={@is_aimed_at}>
-    <i>{opening.label(session.turn.ball)}</i>
+  <li class="lane" class.scoring={lane.is_goal} class.chosen={@is_aimed_at}>
+    <i>{lane.label(session.turn.ball)}</i>
     <small>
-      "{opening.words.with_noun("word", "words")}{if opening.is_goal { " to score" } else { "" }}"
+      "{lane.words.with_noun("word", "words")}{if lane.is_goal { " to score" } else { "" }}"
     </small>
   </li>
 }
 
-view Gap(turn: Turn, opening: Opening) {
-  live words = opening.words.with_noun("word", "words")
+view Gap(turn: Turn, lane: Lane) {
+  live words = lane.words.with_noun("word", "words")
 
-  if opening.landings(turn) is some(gap) {
+  if lane.landings(turn) is some(gap) {
     <li>
       <button
         class="plain lane"

@@ -1,37 +1,43 @@
 // The strip along the near touchline. It shows the kicker's range, and a ribbon leads from each
-// lane in it to where the wind would put the ball.
+// segment in it to where the wind would put the ball.
 import ./camera { Camera }
 import ./dictionary { Entry }
 import ./figures { Pin }
 import ./ground { Stretched }
-import ./lanes { Lane }
+import ./lanes { Segment }
 import ./turn { Turn }
 
 const top = 90
 const entries_a_tick = 100
 
 pub view Ruler(camera: Camera, turn: Turn, typed_place: Entry?) {
-  live ahead = lanes.ahead(turn)
+  live ahead = lanes.segments_ahead(turn)
 
   <rect class="track" y="{top}%" width="100%" height="{100 - top}%"/>
   <Stretched camera={camera}>
     <g class="lanes {turn.team.name}" key={turn.ball}>
-      for i, lane in @ahead key i {
-        look: Literal = match lane.prospect {
+      for i, segment in @ahead key i {
+        look: Literal = match segment.prospect {
           :open => "open"
           :guarded(_) => "shut"
           :goal => "scoring"
           :short => continue
         }
         <g class={look}>
-          <polygon points={ribbon(turn, lane)}/>
-          <rect x={lane.stretch.first} y={top} width={lane.stretch.size()} height={100 - top}/>
+          <polygon points={ribbon(turn, segment)}/>
+          <rect
+            x={segment.stretch.first}
+            y={top}
+            width={segment.stretch.size()}
+            height={100 - top}
+          />
         </g>
       }
     </g>
   </Stretched>
-  if turn.is_closing_gale and @ahead.first_where(lane => lane.prospect == :goal) is some(lane) {
-    <Flag key={turn.ball} x={camera.x_of(lane.stretch.middle())} facing={turn.goal.step}/>
+  if turn.is_closing_gale
+      and @ahead.first_where(segment => segment.prospect == :goal) is some(segment) {
+    <Flag key={turn.ball} x={camera.x_of(segment.stretch.middle())} facing={turn.goal.step}/>
   }
   <Ticks camera={camera}/>
   if typed_place is some(place) {
@@ -41,8 +47,8 @@ pub view Ruler(camera: Camera, turn: Turn, typed_place: Entry?) {
   }
 }
 
-fn ribbon(turn: Turn, lane: Lane) -> Text {
-  (left, right) = (lane.stretch.first, lane.stretch.last + 1)
+fn ribbon(turn: Turn, segment: Segment) -> Text {
+  (left, right) = (segment.stretch.first, segment.stretch.last + 1)
   (landed_left, landed_right) = (blown(turn, left), blown(turn, right))
   "{left},{top} {right},{top} {landed_right},{ground.bottom} {landed_left},{ground.bottom}"
 }
@@ -52,8 +58,8 @@ fn blown(turn: Turn, place: Int) -> Int {
   (place + turn.goal.step * turn.wind).clamp(0, dictionary.size)
 }
 
-// The words that score in a closing gale can be less than a pixel wide. A lane that was drawn much
-// wider would take in words that miss, so a flag stands on them.
+// The words that score in a closing gale can be less than a pixel wide. A segment that was drawn
+// much wider would take in words that miss, so a flag stands on them.
 view Flag(x: F64, facing: Int) {
   <g class="flag">
     <line class="edge" x1="{x}%" x2="{x}%" y1="{top}%" y2="100%"/>
