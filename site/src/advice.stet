@@ -40,7 +40,7 @@ fn Advice.about(self, target: Word) -> Advice {
 
 fn on_foul(ball: Entry, target: Word, foul: Foul) -> Text {
   match foul {
-    :same_word => "The ball is already on “{word(ball)}”."
+    :same_entry => "The ball is already on “{word(ball)}”."
     :out_of_range => {
       excess = (target.place() - ball).abs() - field.range
       "“{target.text()}” is {excess.with_noun("entry", "entries")} out of range."

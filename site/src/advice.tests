@@ -30,7 +30,7 @@ test "a closing gale falls short by just the wind that it lacks" (
   }
 }
 
-test "a closing gale that comes down on the last word is 1 entry short" {
+test "a closing gale that comes down on the last entry is 1 entry short" {
   wind = at("zygote") - at("clean")
   turn = Turn { ..sample_turn(), ball: at("balance"), wind, is_closing_gale: true }
   expect said("clean", turn: turn) == "Falls 1 entry short, on “zygote”."

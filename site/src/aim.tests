@@ -19,7 +19,7 @@ test "every extra word is recognized too, and is unfinished until then" {
   }
 }
 
-test "every word is recognized in capitals, and with spaces around it" {
+test "every entry is recognized in capitals, and with spaces around it" {
   turn = sample_turn()
   for entry, word in dictionary.words {
     expect assess(turn, " {word.upper_ascii()} ") == assess(turn, word)

@@ -90,8 +90,8 @@ pub view FullTime() {
   </section>
 }
 
-// A shootout's words and gales don't depend on how it's played, so a friend gets the very same
-// ones.
+// A shootout's starting entries and gales don't depend on how it's played, so a friend gets the
+// very same ones.
 view ShareButton(code: Str) {
   var notice = ""
 

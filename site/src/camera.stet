@@ -32,8 +32,8 @@ pub fn Camera.x_of_landing(self, landing: Landing) -> F64 {
   }
 }
 
-// Shows the ball and all that a forward kick can reach, and the landing of `target` too. If no word
-// goes forward, it also shows all that a back pass can reach, so that the captain can be sent
+// Shows the ball and all that a forward kick can reach, and the landing of `target` too. If no
+// entry goes forward, it also shows all that a back pass can reach, so that the captain can be sent
 // there.
 pub fn following(turn: Turn, target: Entry?) -> Camera {
   if weather.is_gale(turn.wind) { return covering(0.0, length) }

@@ -2,7 +2,7 @@ import random
 import ./rivals { Rival }
 import ./samples { sample_turn }
 
-test "the ball, the word and the landing are all in view" (
+test "the ball, the target and the landing are all in view" (
   goal: field.End,
   ball: Entry,
   wind: field.Wind,
@@ -28,7 +28,7 @@ test "a point in the picture leads back to its entry" (entry: Entry) {
 // The captain can be sent to any entry in view, and the view is chosen without the rivals' word.
 fn shows_the_rivals_landing(turn: Turn, seed: u32) -> Bool {
   var rng = random.new(seed)
-  target = Rival.pocket.choose(turn, edit rng) else panic("no word was chosen")
+  target = Rival.pocket.choose(turn, edit rng) else panic("no entry was chosen")
   5.0 < following(turn, none).x_of_landing(field.land(turn.ball, target, turn.wind)) < 95.0
 }
 
@@ -42,7 +42,7 @@ test "the rivals' kick comes down in the view that the player guesses from" (
 }
 
 // These are too rare to be drawn.
-test "so does their kick from every word that has none forward" {
+test "so does their kick from every entry that has none forward" {
   (goal, wind) = (each(field.End.a, field.End.z), each(200, 900))
   for ball in 0..dictionary.size {
     if field.nearest_kick(goal, ball) is none {

@@ -29,7 +29,7 @@ test "the player can't move the rivals' defenders" {
   expect tab.texts(css(".caption .words")) == before and tab.is_focused("Your word")
 }
 
-test "the captain can get to the rivals' back pass, when no word goes forward" {
+test "the captain can get to the rivals' back pass, when no entry goes forward" {
   tab = open_match()
   kick(tab, "lonesome")
   stand_still(tab, 1)

@@ -72,7 +72,7 @@ pub fn line_up(goal: End, ball: Entry, wind: Wind, cover: Cover, edit rng: Rng) 
   claim result.keeper.has(goal.entry_at(0)) and result.keeper.size() <= 320
   claim every role: Role { result.stretch(role).size() < 500 }
 
-  // No two of them guard the same word.
+  // No two of them guard the same entry.
   claim every role: Role {
     every other: Role {
       role == other or are_apart(result.stretch(role), result.stretch(other))

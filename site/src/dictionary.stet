@@ -1,4 +1,4 @@
-// The field: its entries, in alphabetical order.
+// The field: its entries, in alphabetical order. The extra words are in vocabulary.stet.
 
 const source: [u8] = embed "words.txt"
 
@@ -22,14 +22,15 @@ pub fn is_alphabetical(list: [Text]) -> Bool {
 
 pub fn is_plain(text: Str) -> Bool { not text.is_empty() and text.trim().lower_ascii() == text }
 
+// How each entry is spelled.
 pub const words: WordList = source.utf8_lossy().words().list().map(word => Text(word))
 
-// A place on the field, which is a word's position in the list.
+// A place on the field, which is a position in `words`.
 pub type Entry = Int where 0 <= it < size
 
 pub fn word(entry: Entry) -> Str { words[entry] }
 
-// Returns where `text` belongs in alphabetical order, whether or not it's a word.
+// Returns where `text` belongs in alphabetical order, whether or not it's an entry.
 pub fn place_of(text: Str) -> Entry { min(words.partition_point(other => other < text), size - 1) }
 
 // The last entry that doesn't come after `text`.
@@ -47,7 +48,7 @@ pub fn find(text: Str) -> Entry? {
   if word(entry) == text { entry } else { none }
 }
 
-// The words that begin with one letter.
+// The entries that begin with one letter.
 pub data Chapter { letter: Text, first: Entry, size: Int }
 
 pub const chapters: List<Chapter> = "abcdefghijklmnopqrstuvwxyz".bytes.map(chapter_of)

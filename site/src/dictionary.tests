@@ -1,19 +1,19 @@
 expect words.size == size
 expect word(0) == "aardvark" and word(size - 1) == "zygote"
 
-test "the words are in alphabetical order, and none is there twice" {
+test "the entries are in alphabetical order, and none is there twice" {
   for entry in 1..size { expect word(entry - 1) < word(entry) }
 }
 
-test "every word is made of the letters a to z" {
+test "every entry is made of the letters a to z" {
   for text in words { expect text.bytes.all(letter => letter is 'a'..='z') }
 }
 
-test "every word is found at its own entry" {
+test "every entry is found at its own place" {
   for entry in 0..size { expect find(word(entry)) == entry }
 }
 
-test "text that isn't a word has a place, but isn't found" {
+test "text that isn't an entry has a place, but isn't found" {
   expect find(each("", "aa", "goalk", "zzz")) is none
 }
 

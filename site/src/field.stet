@@ -41,7 +41,7 @@ pub fn End.has_in_area(self, entry: Entry) -> Bool {
   @depth_of(entry) < penalty_area
 }
 
-pub type Foul = same_word | out_of_range | too_few_letters
+pub type Foul = same_entry | out_of_range | too_few_letters
 
 // The rule as the brief gives it. Nothing here depends on who is kicking. An extra word has its own
 // letters, and the place of the entry that it counts from.
@@ -55,7 +55,7 @@ pub fn find_foul(ball: Entry, target: Word) -> Foul? {
   claim (result is none) == is_legal(ball, target)
 
   place = target.place()
-  if place == ball { return :same_word }
+  if place == ball { return :same_entry }
   if (place - ball).abs() > range { return :out_of_range }
   shared = letters.shared(dictionary.word(ball), target.text())
   if shared.size < letters_needed { :too_few_letters } else { none }
@@ -88,7 +88,7 @@ pub fn kicks_toward(end: End, ball: Entry) -> List<Entry> {
   targets
 }
 
-// The checks that the build makes use this, since listing every kick from every word is slow.
+// The checks that the build makes use this, since listing every kick from every entry is slow.
 pub fn nearest_kick(end: End, ball: Entry) -> Entry? {
   claim if result is some(target) { is_kick_toward(end, ball, target) }
 
@@ -100,7 +100,7 @@ pub fn nearest_kick(end: End, ball: Entry) -> Entry? {
   none
 }
 
-// One legal kick from each word. The build stops if words.txt has a word with none.
+// One legal kick from each entry. The build stops if words.txt has an entry with none.
 type WaysOut = List<Entry> where it.size == dictionary.size and are_all_legal(it)
 
 const ways_out: WaysOut = List.filled_by(

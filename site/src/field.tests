@@ -9,8 +9,8 @@ test "a kick needs three different letters of the ball's word" {
   expect find_foul(at("banana"), to("canal")) == :too_few_letters
 }
 
-test "the ball has to leave its word, and can't go beyond the range" {
-  expect find_foul(at("melon"), to("melon")) == :same_word
+test "the ball has to leave its entry, and can't go beyond the range" {
+  expect find_foul(at("melon"), to("melon")) == :same_entry
   expect find_foul(at("melon"), to("solemn")) == :out_of_range
   expect find_foul(at("melon"), to("element")) == :out_of_range
 }
@@ -29,7 +29,7 @@ test "the wind carries the ball on, the way that it was kicked" {
   expect land(5_000, 4_900, 300) == :on(4_600)
 }
 
-test "the first and last words are in play, and one entry more is a goal" {
+test "the first and last entries are in play, and one entry more is a goal" {
   expect land(500, 100, 100) == :on(at("aardvark"))
   expect land(500, 100, 101) == :over(:a)
   expect land(11_500, 12_010, 100) == :on(at("zygote"))
@@ -44,12 +44,12 @@ test "the kicks toward a goal are all of the legal ones, nearest first" {
   expect kicks_toward(:a, ball).reversed() + kicks_toward(:z, ball) == legal
 }
 
-test "the ball is never stuck: every word has a kick" {
+test "the ball is never stuck: every entry has a kick" {
   set_time_limit(120s)
   for ball in 0..dictionary.size { expect has_a_kick(ball) }
 }
 
-// This looks at the nearest words first, since listing every kick from every word is slow.
+// This looks at the nearest entries first, since listing every kick from every entry is slow.
 fn has_a_kick(ball: Entry) -> Bool {
   for distance in 1..=range {
     for end in End.all {

@@ -114,7 +114,7 @@ test "a shootout has the same turns, however it's played" (rival: Rival, seed: u
   expect goals(keen.plays, :away) == goals(idle.plays, :away)
 }
 
-// Sums up every word, wind and defender of some matches, and who scored.
+// Sums up every entry, wind and defender of some matches, and who scored.
 fn fingerprint(format: schedule.Format, rival: Rival, seeds: u32) -> u32 {
   var hash: u32 = 0
   for seed in 0..seeds {
@@ -130,7 +130,7 @@ fn fingerprint(format: schedule.Format, rival: Rival, seeds: u32) -> u32 {
 }
 
 // People keep links and send them on, so these numbers may only change along with words.txt.
-test "a link gives the words, winds, defenders and score that it always has" {
+test "a link gives the entries, winds, defenders and score that it always has" {
   set_time_limit(120s)
   expect Rival.all.map(rival => fingerprint(:full, rival, 5))
     == [651_060_012, 3_574_061_866, 3_886_816_870]

@@ -54,7 +54,7 @@ pub view Ground(camera: Camera) {
   }
 }
 
-// A letter with few words has a narrow stripe, and has to be small to fit it.
+// A letter with few entries has a narrow stripe, and has to be small to fit it.
 fn letter_size(camera: Camera, entries: Int) -> F64 {
   min(F64(entries) * 75.0 / camera.width, 22.0)
 }

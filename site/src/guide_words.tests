@@ -26,7 +26,7 @@ test between {
   // "nests" can't be played, but "nestled" can.
   "mingle", "nest", "nestle"      => "nest – net"
 
-  // The first and last words have no neighbor beyond them.
+  // The first and last entries have no neighbor beyond them.
   "ardor", "aardvark", "aardvark" => "a… – aback"
   "voyage", "zygote", "zygote"    => "zucchini – z…"
 }

@@ -134,7 +134,7 @@ test "a guide word isn't cut short to an extra word that can be kicked to" {
   expect lit_by(tab, "plains").size == 1 and tab.count(css(".good-advice")) == 1
 }
 
-test "every word that the rivals could score with is counted" {
+test "every entry that the rivals could score with is counted" {
   set_time_limit(120s)
   tab = open_match("shootout-concise-108")
   stand_still(tab, 1)
@@ -143,7 +143,7 @@ test "every word that the rivals could score with is counted" {
   expect ball_word(tab) == "vestibule" and counts(tab) == ["11 words, if they find one"]
 }
 
-test "every word that the rivals could pass to is counted" {
+test "every entry that the rivals could pass to is counted" {
   tab = open_match()
   stand_still(tab, 1)
   expect counts(tab) == ["209 words", "57 words", "268 words", "23 words"]
@@ -159,7 +159,7 @@ test "the rivals' pass comes down in one of the gaps" {
   expect latest_play(tab).route == "mineral → juvenile +340 → inferior"
 }
 
-test "no gap is listed when the rivals have no word that goes forward" {
+test "no gap is listed when the rivals have no entry that goes forward" {
   tab = open_match()
   kick(tab, "lonesome")
   stand_still(tab, 1)

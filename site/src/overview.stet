@@ -6,7 +6,7 @@ import ./figures { Pin }
 // There's room at each end for a goal.
 const whole = Camera { left: -0.035 * length, width: 1.07 * length }
 
-// A tab with fewer words than this has no room for its letter.
+// A tab with fewer entries than this has no room for its letter.
 const smallest_labeled = 100
 const smallest_on_a_phone = 350
 

@@ -1,4 +1,4 @@
-// These measure the drawing in a real browser, against the words that it stands for.
+// These measure the drawing in a real browser, against the entries that it stands for.
 import test_tabs { BrowserTab, css, wait }
 import ./page_steps { open_match, stand_still }
 import ./samples { at }
@@ -22,7 +22,7 @@ fn is_at(tab: BrowserTab, x: F64, word: Str) -> Bool {
   (entry_at(tab, x) - F64(at(word))).abs() < 5.0
 }
 
-test "the ball, a defender's stretch and the landing spot are drawn at their words" {
+test "the ball, a defender's stretch and the landing spot are drawn at their entries" {
   tab = open_match()
   tab.type("Your word", "pencil")
   wait(1s)

@@ -76,7 +76,7 @@ pub spec fn is_on_schedule(format: Format, kicks: Size, turn: Turn) -> Bool {
 }
 
 // The defending keeper is on his line and inside his area. The other one kicks just when the ball
-// is in his own area, and nobody else has a gale. A gale has a legal word that scores.
+// is in his own area, and nobody else has a gale. A gale has a legal entry that scores.
 pub spec fn is_sound(turn: Turn) -> Bool {
   turn.defense.keeper.has(turn.goal.entry_at(0))
     and turn.defense.keeper.size() <= field.penalty_area
@@ -89,7 +89,7 @@ pub spec fn is_sound(turn: Turn) -> Bool {
 pub fn is_near_middle(entry: Entry) -> Bool { (entry - dictionary.size / 2).abs() < 80 }
 
 // How far from his own line a keeper starts a closing gale. The build stops if that could put him
-// outside his area, or on a word like "ajar" that has no kick forward.
+// outside his area, or on an entry like "ajar" that has no kick forward.
 type GaleDepths = Stretch where suit_gales(:a, it) and suit_gales(:z, it)
 
 const gale_depths: GaleDepths = Stretch { first: 100, last: 900 }
@@ -109,7 +109,7 @@ fn suits_gale(goal: End, ball: Entry) -> Bool {
   goal.opposite().has_in_area(ball) and field.nearest_kick(goal, ball) is not none
 }
 
-fn gale_spot(goal: End, depth: Entry) -> Entry { good_word_near(goal.opposite().entry_at(depth)) }
+fn gale_spot(goal: End, depth: Entry) -> Entry { good_entry_near(goal.opposite().entry_at(depth)) }
 
 fn set_piece(format: Format, kicks: Size, edit rng: Rng) -> Possession? {
   claim if format.period(kicks) == :closing_gales {
@@ -151,10 +151,10 @@ const center_circle: CenterCircle = Stretch {
 
 fn keeps_kickoffs_central(starts: Stretch) -> Bool {
   claim result
-    == every start in starts.first..=starts.last { is_near_middle(good_word_near(start)) }
+    == every start in starts.first..=starts.last { is_near_middle(good_entry_near(start)) }
 
   for start in starts.first..=starts.last {
-    if not is_near_middle(good_word_near(start)) { return false }
+    if not is_near_middle(good_entry_near(start)) { return false }
   }
 
   true
@@ -163,11 +163,11 @@ fn keeps_kickoffs_central(starts: Stretch) -> Bool {
 fn kickoff(team: Team, edit rng: Rng) -> Possession {
   claim is_near_middle(result.ball)
 
-  Possession { team, ball: good_word_near(rng.between(center_circle.first, center_circle.last)) }
+  Possession { team, ball: good_entry_near(rng.between(center_circle.first, center_circle.last)) }
 }
 
-// Play restarts from a word with plenty of letters to choose from.
-fn good_word_near(start: Entry) -> Entry {
+// Play restarts from an entry with plenty of letters to choose from.
+fn good_entry_near(start: Entry) -> Entry {
   for entry in start..dictionary.size {
     word = dictionary.word(entry)
     if letters.shared(word, word).size >= 6 { return entry }

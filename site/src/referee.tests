@@ -69,6 +69,6 @@ test "in open play, a keeper sometimes has a gale, and nobody else does" {
   expect gales_in_40_turns(at("stream")) == 0
 }
 
-test "a keeper who has no word to kick forward gets a breeze" {
+test "a keeper who has no entry to kick forward gets a breeze" {
   expect field.kicks_toward(:a, at("wax")).is_empty() and gales_in_40_turns(at("wax")) == 0
 }

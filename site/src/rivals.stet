@@ -6,7 +6,7 @@ import ./turn { Turn }
 import ./vocabulary { Word }
 import ./weather
 
-// `ideas` is how many words a team thinks of for each kick, and `cover` is how much of the grass
+// `ideas` is how many entries a team thinks of for each kick, and `cover` is how much of the grass
 // its defenders begin by guarding. `seconds` is how long it leaves the player to think. A
 // team that `shows_off` uses extra words.
 pub table Rival | title: Str          | ideas: Size | cover: Int | seconds: Int? | shows_off: Bool {
@@ -24,7 +24,7 @@ pub spec fn presses_on(turn: Turn, target: Entry) -> Bool {
     or every other: Entry { not field.is_kick_toward(turn.goal, turn.ball, other) }
 }
 
-// Thinks of a few words at random, and takes a goal if there's one among them, or else a pass.
+// Thinks of a few entries at random, and takes a goal if there's one among them, or else a pass.
 pub fn Rival.choose(self, turn: Turn, edit rng: Rng) -> Entry? {
   claim result is some(target) and field.is_legal(turn.ball, :entry(target))
   claim result is some(target) and presses_on(turn, target)

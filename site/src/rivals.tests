@@ -2,10 +2,10 @@ import test_tabs { BrowserTab, css, wait }
 import ./page_steps { latest_play, open_match, settle, stand_still, text_of }
 import ./samples { at, sample_turn }
 
-test "a rival has a legal word wherever the ball is" (rival: Rival, ball: Entry, seed: u32) {
+test "a rival has a legal entry wherever the ball is" (rival: Rival, ball: Entry, seed: u32) {
   var rng = random.new(seed)
   turn = Turn { ..sample_turn(), goal: each(field.End.a, field.End.z), ball }
-  target = rival.choose(turn, edit rng) else panic("no word was chosen")
+  target = rival.choose(turn, edit rng) else panic("no entry was chosen")
   expect field.find_foul(ball, :entry(target)) is none
 }
 

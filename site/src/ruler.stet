@@ -71,7 +71,7 @@ view Flag(x: F64, facing: Int) {
 }
 
 view Ticks(camera: Camera) {
-  // A view that takes in a back pass has room for only every other word.
+  // A view that takes in a back pass has room for only every other tick.
   live spacing = if camera.is_wide() { 5 } else if camera.width > 3_600.0 { 2 } else { 1 }
 
   for tick in 0..=dictionary.size / entries_a_tick {

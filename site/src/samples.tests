@@ -5,8 +5,8 @@ import ./field
 import ./turn { Turn }
 import ./vocabulary { Word }
 
-// The entry of a word that a test knows to be in the dictionary.
-pub fn at(word: Str) -> Entry { dictionary.find(word) else panic("{word} isn't a word") }
+// An entry, by its spelling.
+pub fn at(word: Str) -> Entry { dictionary.find(word) else panic("{word} isn't an entry") }
 
 // A word of either kind, to kick to.
 pub fn to(word: Str) -> Word { vocabulary.find(word) else panic("{word} isn't a word") }

@@ -64,7 +64,7 @@ fn Shown.pick(self, style: Int) -> Int {
     else => -target * forward
   })
 
-  best else panic("no word is allowed")
+  best else panic("no entry is allowed")
 }
 
 test "every kick is judged by the wind and the defenders that were on the screen" {

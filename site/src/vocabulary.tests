@@ -30,7 +30,7 @@ test "more_words.txt lists no entry, and is in order" {
   expect heads(more_words).filter(word => dictionary.find(word) is not none) == []
 }
 
-test "at least 1,500 long words are new, and are no form of an entry" {
+test "more_words.txt has at least 1,500 long words that are no form of an entry" {
   forms = Set.of(spell_out(entry_forms))
   expect heads(more_words).count(word => word.size >= 10 and not forms.has(word)) >= 1_500
 }
@@ -73,7 +73,7 @@ test "an ending that English doesn't give a word is refused" {
   }
 }
 
-test "the new words have their forms too" {
+test "the words of more_words.txt have their forms too" {
   expect unknown("conversations responsibilities accompanied misunderstood significantly") == []
 
   // These come from words that have too few letters to be played.

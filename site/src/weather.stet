@@ -25,7 +25,7 @@ pub fn gale(goal: End, ball: Entry, edit rng: Rng) -> Wind? {
 
   targets = field.kicks_toward(goal, ball)
   if targets.is_empty() { return none }
-  scoring_words = min(rng.between(10, 20), targets.size)
-  shortest = targets[targets.size - scoring_words]
+  scoring_entries = min(rng.between(10, 20), targets.size)
+  shortest = targets[targets.size - scoring_entries]
   goal.depth_of(shortest) + 1
 }
