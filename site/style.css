@@ -21,6 +21,9 @@
   /* Everything that the camera moves has to take the same time, or it would drift apart. */
   --pan: 0.7s ease-in-out;
   --figure-scale: 1;
+
+  /* The strip of letters along the top of the stadium. The signs hang just below it. */
+  --overview-height: 26px;
 }
 
 html, body { background: light-dark(#f5eedd, #191713); }

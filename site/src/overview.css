@@ -1,4 +1,4 @@
-.overview { position: relative; display: block; width: 100%; height: 26px; overflow: visible; background: var(--ink); }
+.overview { position: relative; display: block; width: 100%; height: var(--overview-height); overflow: visible; background: var(--ink); }
 .tab { fill: #efe4c8; }
 .tab.odd { fill: #dfd0aa; }
 text { fill: var(--ink); font: 700 14px var(--font-heading); text-anchor: middle; }

@@ -1,5 +1,6 @@
 // The stronger rivals tackle a player who thinks for too long.
 import ./session
+import ./signs { ClockSign }
 
 pub view ShotClock(seconds: Int, is_paused: Bool) {
   live left = seconds - session.seconds_used
@@ -15,15 +16,5 @@ pub view ShotClock(seconds: Int, is_paused: Bool) {
     session.give_up()
   }
 
-  <p class="shot-clock" class.urgent={@left <= 8} role="timer" aria-label="Time to kick">
-    <svg viewBox="-12 -12 24 24" aria-hidden="true">
-      <circle
-        r="9"
-        pathLength={seconds}
-        stroke-dasharray="{@left} {seconds}"
-        transform="rotate(-90)"
-      />
-    </svg>
-    "{@left} s"
-  </p>
+  <ClockSign left={@left} seconds={seconds}/>
 }

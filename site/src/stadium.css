@@ -3,5 +3,5 @@
 
 /* There's no room for both the pitch and the word box, so the wind and the clock stay as the pitch scrolls off. */
 @media (max-height: 499px) {
-  .signs { position: sticky; top: -26px; }
+  .signs { position: sticky; top: calc(-1 * var(--overview-height)); }
 }

@@ -4,7 +4,8 @@ import ./camera
 import ./captain { SteeringArea }
 import ./overview { Overview }
 import ./pitch { Pitch }
-import ./stands { Gusts, Stands, WindSign }
+import ./signs { WindSign }
+import ./stands { Gusts, Stands }
 import ./turn { Turn }
 import ./vocabulary { Word }
 
