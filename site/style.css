@@ -42,12 +42,33 @@ html, body { background: light-dark(#f5eedd, #191713); }
 button:not(.primary, .ghost, .plain, .danger) { border: 1px solid var(--border); background: var(--card); }
 i { font-family: var(--font-heading); font-size: 1.12em; }
 
+@media (prefers-reduced-motion: reduce) {
+  :root { --pan: 0s; }
+  * { animation: none !important; }
+}
+
+/* Small screens. All that rearranges a match to keep the turn in sight is here, and a view's own sheet
+   only adjusts its own parts. Those sheets come after this one, so a rule that overrides one
+   of theirs also names the element's parent. */
+
+/* The heights that have to be in sight together, on a phone. */
+:root {
+  --phone-pitch-height: clamp(180px, 44vw, 300px);
+  --above-pitch-height: 3.5rem;  /* The overview and the stands. */
+  --signs-height: 1.75rem;       /* The wind and the clock, once they've stuck to the top. */
+  --controls-height: 10.5rem;    /* Two headings, the tiles and the word box, with their gaps. */
+  --advice-height: 3.75rem;      /* Two lines, and the gap above them. */
+  --one-lane-height: 2.7rem;
+}
+
+/* A tablet. */
 @media (max-width: 1000px) {
   .dugout { grid-template-columns: 1fr 1fr; }
 }
 
+/* A narrow screen. */
 @media (max-width: 760px) {
-  :root { --figure-scale: 0.72; --phone-pitch-height: clamp(180px, 44vw, 300px); }
+  :root { --figure-scale: 0.72; }
   .page { gap: 0.6rem; padding: 0.5rem 0.6rem 2rem; }
   .masthead { grid-template-columns: 1fr auto; gap: 0.3rem; }
   .masthead h1 { font-size: 1.05rem; }
@@ -55,12 +76,35 @@ i { font-family: var(--font-heading); font-size: 1.12em; }
   .dugout { gap: 0.7rem; }
 }
 
-/* A phone on its side keeps two columns. openings.css has the same condition. */
-@media (max-width: 479px), (max-width: 760px) and (min-height: 641px) {
-  .dugout { grid-template-columns: 1fr; }
+/* A narrow or a short one has its lanes two to a row. */
+@media (max-width: 760px), (max-height: 499px) {
+  .openings { gap: 0.3rem; }
+  .openings ul { grid-template-columns: repeat(auto-fit, minmax(45%, 1fr)); }
+  .openings .lane { flex-direction: column; height: 100%; padding: 0.2rem 0.5rem; line-height: 1.2; }
+  .openings .lane i { font-size: 1rem; }
 }
 
-@media (prefers-reduced-motion: reduce) {
-  :root { --pan: 0s; }
-  * { animation: none !important; }
+/* An upright phone has one column, where one on its side keeps two. The lanes come between the pitch
+   and the word box, and scroll sooner than push those apart. */
+@media (max-width: 479px), (max-width: 760px) and (min-height: 641px) {
+  .dugout { grid-template-columns: 1fr; }
+  .openings { order: -1; }
+  .openings .own {
+    max-height: calc(100svh - var(--above-pitch-height) - var(--phone-pitch-height) - var(--controls-height));
+    overflow-y: auto;
+  }
+}
+
+/* A short screen has no room for both the pitch and the word box. So the pitch scrolls off, while the
+   wind and the clock stay, and the advice is kept in sight in its place. */
+@media (max-height: 499px) {
+  .stadium .signs { position: sticky; top: calc(-1 * var(--overview-height)); }
+  #word { scroll-margin-bottom: var(--advice-height); }
+
+  /* In one column, the lanes get what's left. */
+  @media (max-width: 479px) {
+    .openings .own {
+      max-height: max(var(--one-lane-height), 100svh - var(--signs-height) - var(--controls-height) - var(--advice-height));
+    }
+  }
 }

@@ -16,8 +16,3 @@ form button { height: 3rem; padding-inline: 1.5rem; font-size: 1.1rem; }
 @media (max-width: 420px) {
   input.long { font-size: 1.05rem; }
 }
-
-/* The advice comes before the pitch, where that has to be cut off anyway. */
-@media (max-height: 499px) {
-  input { scroll-margin-bottom: 3.75rem; }
-}
