@@ -16,7 +16,7 @@ pub data Segment { stretch: Stretch, prospect: Prospect }
 // This is only asked about entries ahead of the ball. The wind blows the way that the ball is
 // kicked, so none of those is an own goal, and a ball that has a target hasn't been given up.
 fn prospect_of(turn: Turn, target: Entry) -> Prospect {
-  claim if is_ahead(turn, target) { turn.outcome_of(target) is not :own_goal | :given_up }
+  claim if is_ahead(turn, target) { (result == :goal) == (turn.outcome_of(target) == :goal) }
 
   match turn.verdict_on(turn.outcome_of(target)) {
     :open(_) | :given_up => :open
