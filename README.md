@@ -15,9 +15,9 @@ The 12,111 words of the field are its *entries*, and the ball is always on one o
    back. It also needs three different letters of the ball's word, so "banana" and "canal" share only
    two. Your rivals obey the same rule.
 2. **The wind carries the ball on** from that word, in the direction that it was kicked, by exactly the
-   number of entries that was announced.
-3. **A ball that crosses a goal line is a goal** for the team that's attacking that line, so a back pass
-   can be an own goal. The team with more goals wins.
+   number of entries that was announced, unless that takes it over a goal line.
+3. **A goal is scored just when the ball crosses a goal line.** It counts for the team that's attacking
+   that line, so a back pass can be an own goal. The team with more goals wins.
 4. **Defenders guard stretches of the alphabet,** and only the landing counts. A ball that lands in a
    defender's stretch is caught, and his team kicks from there. One that lands in the open is a pass,
    and the same team kicks from there. If you give up the ball, the rivals take it where it lies.
@@ -74,8 +74,8 @@ These rules are proved:
 - **The three letters must be in the word that you type.** The entry's neither help nor hinder.
 - **Every legal word of either kind is accepted** on your turn, and no other word is. A refused word
   leaves the match as it was, so it costs nothing.
-- **The preview is true.** A word that previews as legal is legal, and kicking it gives the very pass,
-  catch or goal that was previewed.
+- **The preview is true.** The page shows where your word would land before you kick it. A word that
+  previews as legal is legal, and kicking it gives the very pass, catch or goal that was previewed.
 - **The ball is never stuck,** since every entry has a legal kick.
 
 These are only tested:
@@ -121,7 +121,7 @@ These are only tested:
 - The stronger rivals think of more entries to choose from, so they find the goal more often.
 - The pitch and the commentary show the word that they played.
 - Concise City tackle you after 45 seconds, and Unabridged United after 25. Every turn begins with a full
-  shot clock.
+  shot clock, which stops while a dialog is open or the match is out of sight.
 
 ### Matches
 
@@ -154,7 +154,7 @@ in one. In open play, a gale that lands in the open is a pass like any other. Th
   area, and every closing kick has one.
 - **In a closing gale, a legal word is marked as a mistake unless it scores,** whether it would land in the
   open or at a defender. It can still be kicked. The only lane that's listed is the way to goal, and it has
-  just the words that the wind carries over.
+  just the words that the wind carries over. No other kick is treated that way.
 
 These are only tested:
 
@@ -181,7 +181,8 @@ These are only tested:
 
 - The coach gives three clues a match.
 - The lane that you're typing in lights up.
-- A gap's two words are both part of it. The gaps stay put as you move your captain.
+- A gap's two words are both part of it. The gaps are those that the rivals saw when they chose their word,
+  so they stay put as you move your captain.
 - Each lane has two *guide words*, and every word that it counts lies between them in alphabetical order.
   "data – deaf" means after "data" and before "deaf". One that ends in "…" stands for every word that begins
   that way, so "cont… – cookie" takes in "contact", and "overuse – perfo…" takes in "performer".
@@ -251,7 +252,6 @@ Play:
   counted, and typing one doesn't light the lane.
 - The stretch that your captain leaves isn't listed as a gap, though about one of the rivals' kicks in sixty
   is aimed there.
-- The shot clock stops while a dialog is open or the match is out of sight.
 
 Saves and results:
 
@@ -274,14 +274,22 @@ Screens and browsers:
     stet prove          # proves the claims
     stet release        # writes the site to site/dist
 
-It's all in site/src. The rules have no vars or views, and build on each other in this order:
-`dictionary`, `endings`, `vocabulary`, `letters`, `field`, `defense`, `weather`, `turn`, `rivals`,
-`schedule`, `referee` and `game`. `lanes`, `guide_words`, `aim`, `advice`, `coach`, `commentary` and
-`report` explain a turn or a match, and `camera`, `flight` and `squad` lay out its picture. `stage` is
-a match as it's shown, `session` has that and the rest of the state, and `saved` keeps it. Buttons start
-and leave a match through `ask`. The views start at `app`, which shows `menu` or `match_screen`.
-`sight` scrolls to the player's turn, and `keys` sees that the keyboard reaches it. The proofs stop
-at `stage`, except for the one that buttons ask first.
+It's all in site/src, apart from site/style.css, which has the page's frame and its layout on small screens.
+
+- **The rules** have no vars or views, and build on each other in this order: `dictionary`, `endings`,
+  `vocabulary`, `letters`, `field`, `defense`, `weather`, `turn`, `rivals`, `schedule`, `referee` and `game`.
+  `lanes`, `guide_words`, `aim`, `advice`, `coach`, `commentary` and `report` explain a turn or a match, and
+  `camera`, `flight` and `squad` lay out its picture. `stage` is a match as it's shown. The proofs stop there,
+  except for the one that buttons ask first.
+- **The state** is in `session`, which has the stage and what the player is doing in this turn. `playback`
+  times a play and makes its sounds. `autosave` saves the match and picks it up again, in the form that
+  `saved` gives it. Buttons start and leave a match through `ask`.
+- **The views** start at `app`, which shows `menu` or `match_screen`. `captain` says what moves the captain
+  and what doesn't. `keys` hears the keyboard, `focus` gives it back to the turn, and `sight` scrolls there.
+- **The tests** of x.stet are in x.tests. samples.tests has words and turns for them to share, and
+  page_steps.tests has the steps that page tests share. extra_words.tests kicks to extra words on the page, and
+  screen_referee.tests is the referee that reads the screen. That referee, the models in other tests and the
+  spec functions are kept apart from the code that they check, even where they look like copies of it.
 
 The page uses Stet's look, dialogs, tooltips and icons. It leaves out the combobox, because
 suggesting words would play the game for you, and extra/data_table, because the lanes and the
